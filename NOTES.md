@@ -1,0 +1,27 @@
+# Notes
+
+## Open questions about the spec
+- **Do a packet's bits include its headers?** Here they don't: a probe's size is its UDP payload,
+  which is all that the responder sees. With 1,472-byte probes over IPv4, the figure is 1.9% below
+  the link's capacity at the IP layer.
+- **What's the median of an even number of values?** Here it's the lower of the middle two, for
+  gaps and for estimates. So the figure is always one that was measured, and a long gap can't hide
+  by raising the median that it's compared with.
+- **Is there one figure, or one for each sender?** The spec has two sites, so there's one. Trains
+  from every sender count toward it, and nothing checks who a sender is.
+- **Does an old train count forever?** Here the median is of the latest accepted trains, so that
+  memory is bounded and the figure follows a change of route.
+- **What's the estimate's unit?** The spec's formula gives bits per nanosecond, which as a whole
+  number is 0 below 1 Gbit/s. It's reported in bits per second, rounded down.
+- **What of a spread over a second?** The spec doesn't reject it, so it's estimated like any other.
+
+## Rules that must always hold
+1. A train with a reordered or missing probe, or with a gap beyond the configured multiple of its
+   median gap, contributes no estimate.
+2. A train's estimate is its packet bits, times one less than its packet count, over its spread,
+   and working it out never overflows.
+3. The figure is the median of the accepted trains, and a rejected train never changes it.
+4. There's no figure until the configured minimum number of trains has been accepted.
+5. Each train is counted once, as accepted or under one reason for rejection.
+6. A query sees a state that some order of the arrivals explains.
+7. Nobody can use the responder to flood someone else: no reply is larger than its query.
