@@ -1,0 +1,74 @@
+// What the judged trains add up to: the counts, and the figure that's published.
+import ./median
+import ./train { BitsPerSecond, Reason, Verdict }
+
+pub type TrainCount = Int where 1 <= it <= 100_000
+
+pub type Results {
+  pub readonly min_trains: TrainCount,
+  pub readonly window: TrainCount,
+  pub readonly accepted: Size = 0,
+  rejected: Map<Reason, Int> = Map(),
+
+  // The estimates that the figure is taken from, oldest first.
+  latest: List<Int> = [],
+
+  // The same in ascending order, so that neither a train nor a query needs a sort.
+  ascending: List<Int> = [],
+}
+  claim @latest.size == min(@accepted, @window) and @latest.all(estimate => estimate >= 0)
+  claim @ascending.is_sorted() and is_permutation(@ascending, @latest)
+
+pub fn Results.new(min_trains: TrainCount, window: TrainCount) -> Results {
+  claim result.accepted == 0 and result.min_trains == min_trains and result.window == window
+
+  Results { min_trains, window }
+}
+
+pub fn Results.figure(self) -> BitsPerSecond? {
+  claim (result is none) == (@accepted < @min_trains)
+  claim if result is some(figure) { median.is_median(figure, @latest) and @latest.has(figure) }
+
+  if @accepted < @min_trains { none } else { median.of_sorted(@ascending) }
+}
+
+pub fn Results.rejected_for(self, reason: Reason) -> Int { @rejected.get(reason) else 0 }
+
+pub fn Results.record(edit self, verdict: Verdict) {
+  claim @min_trains == old @min_trains and @window == old @window
+  claim if verdict is :accepted(estimate) {
+    @accepted == old @accepted + 1
+      and @latest
+        == (if old @accepted < @window { old @latest } else { (old @latest)[1..] }) + [estimate]
+  } else {
+    @accepted == old @accepted and @latest == old @latest and @figure() == (old self).figure()
+  }
+
+  claim every reason: Reason {
+    @rejected_for(reason) == (old self).rejected_for(reason) + Int(verdict == :rejected(reason))
+  }
+
+  match verdict {
+    :rejected(reason) => @rejected.get_or_insert(reason, 0) += 1
+    :accepted(estimate) => {
+      if @latest.size == @window { remove_sorted(edit @ascending, @latest.remove(0)) }
+      @latest.push(estimate)
+      insert_sorted(edit @ascending, estimate)
+      @accepted += 1
+    }
+  }
+}
+
+fn insert_sorted(edit values: List<Int>, value: Int) {
+  proved require values.is_sorted()
+  claim values.is_sorted() and is_permutation(values, old values + [value])
+
+  values.insert(values.partition_point(each => each < value), value)
+}
+
+fn remove_sorted(edit values: List<Int>, value: Int) {
+  proved require values.is_sorted() and values.has(value)
+  claim values.is_sorted() and is_permutation(values + [value], old values)
+
+  values.remove(values.partition_point(each => each < value))
+}
