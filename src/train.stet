@@ -22,6 +22,7 @@ pub type Reason =
   | reordered    // They all came, in another order.
   | untimed      // The clock went backward during it, or didn't move at all.
   | outlier_gap  // A gap is beyond the multiple of its median gap.
+  | crowded_out  // It was the oldest open train when there was no room for another.
 
 pub type Verdict = accepted(BitsPerSecond) | rejected(Reason)
 

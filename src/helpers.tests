@@ -1,0 +1,13 @@
+import addr
+import ./grouping { Probe, TrainKey }
+import ./train { Arrival, ProbeCount }
+
+pub fn key(id: Int, port: u16 = 4000) -> TrainKey {
+  sender = addr.Endpoint.read("192.0.2.1:{port}") else panic("that's an address")
+  TrainKey { sender, id: u64(id) }
+}
+
+// A 1,500-byte probe. The default gap makes a train of them measure 1 Gbit/s.
+pub fn probe(train: TrainKey, sequence: u16, count: ProbeCount, gap_ns: Int = 12_000) -> Probe {
+  Probe { train, arrival: Arrival { sequence, count, size: 1500, time: gap_ns * sequence } }
+}
