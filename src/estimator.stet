@@ -1,0 +1,115 @@
+// The task that owns the open trains and the results. Other tasks reach it through its mailbox.
+import json { Json }
+import logging
+import tasks
+import server/mailbox
+import ./grouping { Judgment, Probe, Trains }
+import ./results { Results, TrainCount }
+import ./train { BitsPerSecond, GapMultiple, Reason }
+
+pub data Settings {
+  min_trains: TrainCount,
+  window: TrainCount,
+  gap_multiple: GapMultiple,
+  train_timeout: Duration,
+}
+
+pub data Report {
+  capacity_bps: BitsPerSecond?,
+  accepted: Int,
+  min_trains: Int,
+  open: Int,
+  rejected: Map<Text, Int>,
+  ignored_datagrams: Int,
+}
+
+pub Report is Json { writes_null = true }
+
+pub type Request = probe(Probe) | unreadable | query
+
+// Only a query gets a report.
+pub shared port Inbox = mailbox.Mailbox<Request, Report?>
+
+// These three return once the estimator has dealt with the call, and fail if it has stopped.
+pub fn submit(probe: Probe) { _ = mailbox.call(Inbox, :probe(probe)) }
+
+pub fn count_unreadable() { _ = mailbox.call(Inbox, :unreadable) }
+
+pub fn query() -> Report {
+  mailbox.call(Inbox, :query, is_read_only: true) else panic("a query gets a report")
+}
+
+// Serves the inbox until it's canceled. It also wakes at each open train's deadline, so that a loss
+// is logged even if nothing else arrives.
+pub fn run(settings: Settings) {
+  var state = State {
+    trains: Trains.new(settings.gap_multiple, settings.train_timeout),
+    results: Results.new(settings.min_trains, settings.window),
+  }
+
+  while not tasks.is_canceled() {
+    deadline = state.trains.next_deadline() else MonotonicTime.distant_future()
+    call = tasks.limit_waits(deadline - Clock.monotonic(), () => mailbox.receive(Inbox))
+    now = Clock.monotonic()
+    while state.trains.expire_one(now) is some(judgment) { state.record(judgment) }
+    if call is some((ticket, request)) { Inbox.reply(ticket, state.handle(request, now)) }
+  }
+
+  Inbox.close()
+}
+
+type State { trains: Trains, results: Results, ignored_datagrams: Int = 0 }
+
+fn State.handle(edit self, request: Request, now: MonotonicTime) -> Report? {
+  match request {
+    :query => return @report()
+    :unreadable => @ignored_datagrams += 1
+    :probe(probe) => match @trains.add(probe, now) {
+      :waiting => {}
+      :late => @ignored_datagrams += 1
+      :ended(judgment) => @record(judgment)
+    }
+  }
+
+  none
+}
+
+fn State.record(edit self, judgment: Judgment) {
+  @results.record(judgment.verdict)
+  sender = judgment.train.sender
+  id = judgment.train.id
+  match judgment.verdict {
+    :rejected(reason) => logging.info("train rejected", [
+      ("sender", "{sender}"),
+      ("train", "{id}"),
+      ("reason", "{reason.name}"),
+    ])
+    :accepted(estimate) => {
+      logging.info("train accepted", [
+        ("sender", "{sender}"),
+        ("train", "{id}"),
+        ("estimate_bps", "{estimate}"),
+      ])
+      if @results.figure() is some(figure) {
+        logging.info("estimate published", [
+          ("capacity_bps", "{figure}"),
+          ("accepted", "{@results.accepted}"),
+        ])
+      }
+    }
+  }
+}
+
+fn State.report(self) -> Report {
+  claim result.capacity_bps == @results.figure() and result.accepted == @results.accepted
+  claim (result.capacity_bps is none) == (result.accepted < result.min_trains)
+
+  Report {
+    capacity_bps: @results.figure(),
+    accepted: @results.accepted,
+    min_trains: @results.min_trains,
+    open: @trains.open_count(),
+    rejected: Map.of(Reason.all, reason => (reason.name, @results.rejected_for(reason))),
+    ignored_datagrams: @ignored_datagrams,
+  }
+}

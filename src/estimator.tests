@@ -1,0 +1,132 @@
+import concurrency_check { Call, Timing }
+import system { FakeLog }
+import ./helpers { key, probe }
+
+with Inbox = mailbox.new(), Log = FakeLog.new()
+
+fn with_estimator<R>(f: fn() -> R) -> R {
+  settings = Settings { min_trains: 2, window: 10, gap_multiple: 3, train_timeout: 5s }
+  tasks.cancel_when(f, () => run(settings))
+}
+
+fn submit_train(id: Int, sequences: [u16], gap_ns: Int = 12_000) {
+  for sequence in sequences {
+    submit(probe(key(id), sequence, 3, gap_ns)) catch _ { panic("it stopped") }
+  }
+}
+
+test "each verdict and each published estimate is logged, even a loss that nothing follows" {
+  with_estimator(() => {
+    submit_train(1, [0, 1, 2])
+    submit_train(2, [0, 2, 1])
+    submit_train(3, [0, 1, 2], gap_ns: 24_000)
+    submit_train(4, [0, 2])
+    _ = tasks.sleep(6s)
+  })
+
+  expect Log.lines == [
+    `info: train accepted sender="192.0.2.1:4000" train=1 estimate_bps=1000000000`,
+    `info: train rejected sender="192.0.2.1:4000" train=2 reason="reordered"`,
+    `info: train accepted sender="192.0.2.1:4000" train=3 estimate_bps=500000000`,
+    `info: estimate published capacity_bps=500000000 accepted=2`,
+    `info: train rejected sender="192.0.2.1:4000" train=4 reason="lost"`,
+  ]
+}
+
+test "a straggler isn't a second train" {
+  report = with_estimator(() => {
+    submit_train(1, [0, 1])
+    _ = tasks.sleep(6s)
+    submit_train(1, [2])
+    _ = tasks.sleep(6s)
+    query()
+  })
+
+  expect report.accepted == 0 and report.open == 0 and report.ignored_datagrams == 1
+  expect report.rejected.get("lost") == 1 and report.rejected.values().sum() == 1
+}
+
+test "a call fails once the estimator has stopped" {
+  with_estimator(() => {})
+  expect query() fails _
+}
+
+// The race below has three trains of two probes each, and train n measures 1/(n + 1) Gbit/s.
+type TrainId = Int where 0 <= it < 3
+type Step = arrive(TrainId, is_last: Bool) | ask
+type Steps = List<Step> where it.size <= 6
+
+// The model is just the arrivals of each train, from which it works out what a query should see.
+type Model { arrivals: [List<Bool>; 3] = [[], [], []] }
+
+fn Model.explains(self, report: Report) -> Bool {
+  var estimates = List<Int>(), reordered = 0, duplicated = 0, open = 0, ignored = 0
+  for id, arrivals in @arrivals {
+    match arrivals[..] {
+      [] => {}
+      [_] => open += 1
+      [false, true, ..] => estimates.push(1_000_000_000 / (id + 1))
+      [true, false, ..] => reordered += 1
+      else => duplicated += 1
+    }
+
+    ignored += max(arrivals.size - 2, 0)
+  }
+
+  // The median of two is the lower, and of three the middle one.
+  figure = if estimates.size < 2 { none } else { some(estimates[1]) }
+  report.capacity_bps == figure
+    and report.accepted == estimates.size
+    and report.open == open
+    and report.ignored_datagrams == ignored
+    and report.rejected.get("reordered") == reordered
+    and report.rejected.get("duplicated") == duplicated
+    and report.rejected.values().sum() == reordered + duplicated
+}
+
+fn Model.fits(edit self, call: Call<Step, Report?>) -> Bool {
+  match call.request {
+    :arrive(id, is_last) => {
+      @arrivals[id].push(is_last)
+      true
+    }
+    :ask => call.result is some(some(report)) and @explains(report)
+  }
+}
+
+fn take_step(step: Step) -> Report? {
+  {
+    :arrive(id, is_last) = step else return query()
+    submit(probe(key(id), u16(Int(is_last)), 2, gap_ns: 12_000 * (id + 1)))
+    none
+  } catch e {
+    panic("a call failed: {e}")
+  }
+}
+
+fn check_race(callers: [Steps]) {
+  pace = Timing { gaps: [0s, 0s, 1ms] }
+  calls = concurrency_check.merge(with_estimator(() => {
+    tasks.map(callers, steps => steps.map(step => concurrency_check.call(step, pace, take_step)))
+  }))
+
+  expect calls.all(call => call.result is not none)
+  expect concurrency_check.find_violation(Model {}, calls, (model, call) => model.fits(call))
+    is none
+}
+
+test "queries that race with any arrivals see a state that some order explains" (
+  first: Steps,
+  second: Steps,
+  third: Steps,
+) {
+  check_race([first, second, third])
+}
+
+test "queries that race with the first figure see a state that some order explains" {
+  simulate(only: [], () => check_race([
+    [:arrive(0, false), :arrive(0, true), :arrive(2, false), :ask],
+    [:arrive(1, false), :arrive(1, true), :arrive(2, true), :ask],
+    [:ask, :ask, :ask, :ask],
+  ]))
+}
