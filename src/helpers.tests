@@ -11,3 +11,12 @@ pub fn key(id: Int, port: u16 = 4000) -> TrainKey {
 pub fn probe(train: TrainKey, sequence: u16, count: ProbeCount, gap_ns: Int = 12_000) -> Probe {
   Probe { train, arrival: Arrival { sequence, count, size: 1500, time: gap_ns * sequence } }
 }
+
+pub fn probe_datagram(id: u64, sequence: u16, count: u16, size: Size = 1500) -> List<u8> {
+  var bytes = copy "PROB".bytes
+  bytes.put_be64(id)
+  bytes.put_be16(sequence)
+  bytes.put_be16(count)
+  bytes.grow_to(size, 0)
+  bytes
+}

@@ -4,6 +4,8 @@ import io
 import net
 import serving
 import tasks
+import server/mailbox
+import ./estimator { Inbox, Settings }
 import ./responder
 
 // Estimates the capacity of a path's narrowest link from trains of UDP probes.
@@ -19,9 +21,20 @@ fn main() -> u8 {
     return io.report(1, "dispersion: {e}")
   }
 
+  if not responder.enable_timestamps(socket) {
+    return io.report(1, "dispersion: this system can't timestamp datagrams")
+  }
+
   port = LocalPort.of_socket(socket) else panic("a listening socket has a port")
   Console.line("listening on {options.listen.line_with_port(port)}")
+  settings = Settings { min_trains: 5, window: 1000, gap_multiple: 3, train_timeout: 5s }
   was_told_to_stop =
-    tasks.cancel_when(() => responder.serve(socket), () => { _ = Signal.wait_for_term() })
+    tasks.cancel_when(() => serve(socket, settings), () => { _ = Signal.wait_for_term() })
   if was_told_to_stop { 0 } else { io.report(1, "dispersion: the socket failed") }
+}
+
+fn serve(socket: net.Socket, settings: Settings) -> Bool {
+  with Inbox = mailbox.new() {
+    tasks.cancel_when(() => responder.serve(socket), () => estimator.run(settings))
+  }
 }

@@ -1,5 +1,8 @@
 // These tests run the real main on a simulated network and clock.
-import server/scenarios { checkpoint, send_sigterm, udp_connect_to, write_bytes }
+import json
+import server/scenarios { checkpoint, send_sigterm, udp_connect_to, wait, write_bytes }
+import ./estimator { Report }
+import ./helpers { probe_datagram }
 
 with scenarios
 
@@ -13,21 +16,87 @@ fn ask(datagram: [u8]) -> Text {
   write_bytes("client", datagram, 100ms).bytes().utf8_lossy()
 }
 
-fn query() -> Text { ask("QUERY".pad_end(512)) }
-
-test "a query gets the report" {
-  with_server(() => { expect query() == `{"accepted":0}` + "\n" })
+fn query() -> Report {
+  json.try_decode<Report>(ask("QUERY".pad_end(512))) else panic("the query got no report")
 }
 
-test "a query that isn't padded gets no reply, and nor does a report" {
+fn new_sender() -> net.Socket {
+  :ok(socket) = Udp.connect("127.0.0.1", 8090) else panic("there's no socket")
+  socket
+}
+
+// Sends a train of four probes. Each is a sequence number, and the pause before it.
+fn send_train(sender: net.Socket, id: u64, probes: [(u16, Duration)], size: Size = 1500) {
+  for (sequence, pause) in probes {
+    _ = tasks.sleep(pause)
+    expect Udp.write(sender, probe_datagram(id, sequence, 4, size)) is :sent
+  }
+}
+
+fn spaced(gap: Duration, sequences: [u16] = [0, 1, 2, 3]) -> List<(u16, Duration)> {
+  sequences.map(sequence => (sequence, gap))
+}
+
+test "a new responder has no figure" {
   with_server(() => {
-    expect ask("QUERY".pad_end(511)) == ""
-    expect ask(query().pad_end(512)) == ""
+    expect ask("QUERY".pad_end(512))
+      == `{"capacity_bps":null,"accepted":0,"min_trains":5,"open":0,"rejected":{"mismatched":0,`
+        + `"duplicated":0,"lost":0,"reordered":0,"untimed":0,"outlier_gap":0,"crowded_out":0},`
+        + `"ignored_datagrams":0}`
+        + "\n"
   })
 }
 
-test "a shutdown is prompt and clean" {
+test "the fifth accepted train publishes the median, and rejected ones leave it alone" {
   with_server(() => {
+    sender = new_sender()
+    for id, gap in [1ms, 2ms, 3ms, 4ms, 50ms] {
+      expect query().capacity_bps is none
+      send_train(sender, u64(id), spaced(gap))
+    }
+
+    expect query().capacity_bps == 4_000_000
+    send_train(sender, 10, spaced(1ms, [0, 2, 1, 3]))
+    send_train(sender, 11, spaced(1ms, [0, 1, 1, 2]))
+    send_train(sender, 12, spaced(1ms, [0, 1, 3]))
+    send_train(sender, 13, [(0, 1ms), (1, 1ms), (2, 4ms), (3, 1ms)])
+    send_train(sender, 14, spaced(1ms, [0, 1]))
+    send_train(sender, 14, spaced(1ms, [2, 3]), size: 1499)
+    expect query().open == 1
+
+    wait(5s)
+    report = query()
+    expect report.capacity_bps == 4_000_000 and report.accepted == 5 and report.open == 0
+    for reason in ["reordered", "duplicated", "lost", "outlier_gap", "mismatched"] {
+      expect report.rejected.get(reason) == 1
+    }
+  })
+}
+
+test "senders that use the same id at once don't spoil each other's trains" {
+  with_server(() => {
+    simulate(only: [], () => {
+      _ = tasks.map_index(5, _ => send_train(new_sender(), 1, spaced(200ms)))
+    })
+
+    report = query()
+    expect report.accepted == 5 and report.rejected.values().sum() == 0
+  })
+}
+
+test "only a padded query gets a reply" {
+  with_server(() => {
+    expect ask("QUERY".pad_end(511)) == ""
+    expect ask(json.encode(query()).pad_end(512)) == ""
+    expect ask(probe_datagram(1, 0, 2)) == ""
+    expect query().ignored_datagrams == 2
+  })
+}
+
+test "a shutdown doesn't wait for an open train" {
+  with_server(() => {
+    send_train(new_sender(), 1, spaced(1ms, [0]))
+    expect query().open == 1
     since = checkpoint()
     send_sigterm()
     expect since.exit_codes() == [0] and checkpoint().at - since.at < 1000

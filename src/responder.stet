@@ -1,23 +1,53 @@
-// Reads the socket, and answers queries.
+// Reads the socket. It feeds probes to the estimator, and answers queries.
 import net
+import sockets
 import tasks
-import ./wire
+import ./estimator
+import ./grouping { Probe, TrainKey }
+import ./train { Arrival }
+import ./wire { ProbeHeader }
 
 const max_datagram_size = 65_535
 
-// Returns the sender of the next query.
-fn next_query(socket: net.Socket) -> tasks.Next<net.Peer> {
-  var bytes = List<u8>()
-  loop {
-    bytes.clear()
-    :ok(_, sender) = Udp.receive(socket, edit bytes, max_datagram_size) else return :done
-    if wire.is_query(bytes) { return :ok(sender) }
+// Has the kernel stamp each datagram as it arrives. A clock that was read here would measure how
+// fast this program empties the socket, and not the link. Returns false if the system can't.
+pub fn enable_timestamps(socket: net.Socket) -> Bool {
+  Datagrams.set_option(socket, :timestamps, :on) is :done
+}
+
+fn stamped_probe(header: ProbeHeader, received: sockets.Received) -> Probe {
+  sender = received.sender.endpoint() else panic("a UDP sender has an address")
+  moment = received.time else panic("the socket has timestamps enabled")
+  Probe {
+    train: TrainKey { sender, id: header.train_id },
+    arrival: Arrival {
+      sequence: header.sequence,
+      count: header.count,
+      size: u16(received.size),
+      time: (moment - Moment.epoch()).micros() * 1000,
+    },
   }
 }
 
+// Submits probes until a query comes, and returns its sender. They're submitted one at a time,
+// because a task for each could reorder them.
+fn receive_until_query(socket: net.Socket) -> tasks.Next<net.Peer> {
+  var bytes = List<u8>()
+  loop {
+    bytes.clear()
+    :ok(received) = Datagrams.receive(socket, edit bytes, max_datagram_size) else return :done
+    match wire.parse(bytes) {
+      some(:query) => return :ok(received.sender)
+      some(:probe(header)) => estimator.submit(stamped_probe(header, received))
+      none => estimator.count_unreadable()
+    }
+  }
+}
+
+// A client that gets no reply asks again, as it must when the network loses one.
 fn answer_query(socket: net.Socket, client: net.Peer) {
-  // A client that gets no reply asks again, as it must when the network loses one.
-  _ = Udp.reply(socket, client, wire.encode_report(wire.Report { accepted: 0 }))
+  report = estimator.query() catch _ { return }  // The responder is stopping.
+  _ = Udp.reply(socket, client, wire.encode_report(report))
 }
 
 // Each query has a task of its own, so a reply that has to wait doesn't hold up the datagrams
@@ -25,7 +55,7 @@ fn answer_query(socket: net.Socket, client: net.Peer) {
 pub fn serve(socket: net.Socket) -> Bool {
   tasks.workers<net.Peer>(
     limits: tasks.request_limits,
-    () => next_query(socket),
+    () => receive_until_query(socket) catch _ { :done },  // The responder is stopping.
     client => answer_query(socket, client),
   )
   tasks.is_canceled()

@@ -1,13 +1,25 @@
-// The datagrams that the responder reads and writes.
-import json { Json }
+// The datagrams that the responder reads and writes. README.md has their layout.
+import json
+import ./estimator { Report }
+import ./train { ProbeCount }
 
 // A sender's address can be forged, so a query has to be padded to the size of the longest reply.
-pub const min_query_size = 512
+const min_query_size = 512
 
-pub data Report is Json { accepted: Size }
+pub data ProbeHeader { train_id: u64, sequence: u16, count: ProbeCount } where sequence < count
 
-pub fn is_query(datagram: [u8]) -> Bool {
-  datagram.starts_with("QUERY") and datagram.size >= min_query_size
+pub type Message = probe(ProbeHeader) | query
+
+pub fn parse(datagram: [u8]) -> Message? {
+  claim never panics
+  claim (result is some(:query)) == (datagram.starts_with("QUERY") and datagram.size >= 512)
+
+  if datagram.starts_with("QUERY") and datagram.size >= min_query_size { return :query }
+  if not datagram.starts_with("PROB") { return none }
+  train_id = try datagram.be64(4)
+  sequence = try datagram.be16(12)
+  count = try ProbeCount.of(try datagram.be16(14))
+  if sequence < count { :probe(ProbeHeader { train_id, sequence, count }) } else { none }
 }
 
 pub fn encode_report(report: Report) -> Text { "{json.encode(report)}\n" }
