@@ -1,4 +1,3 @@
-// dispersion --listen HOST:PORT
 import cli
 import io
 import net
@@ -7,10 +6,27 @@ import tasks
 import server/mailbox
 import ./estimator { Inbox, Settings }
 import ./responder
+import ./results { TrainCount }
+import ./train { GapMultiple }
 
 // Estimates the capacity of a path's narrowest link from trains of UDP probes.
 data Options is cli.Cli {
-  listen: net.Address,  // where probes and queries arrive
+  listen: net.Address,            // where probes and queries arrive
+  min_trains: TrainCount = 5,     // how many trains to accept before publishing a figure
+  window: TrainCount = 1000,      // how many of the latest accepted trains the median is of
+  gap_multiple: GapMultiple = 3,  // reject a train with a gap beyond this many median gaps
+  train_timeout: Duration = 5s,   // how long a train has to arrive, from its first probe
+}
+  where min_trains <= window, "--min-trains is above --window",
+    train_timeout > 0s, "--train-timeout has to be more than 0s"
+
+fn Options.settings(self) -> Settings {
+  Settings {
+    min_trains: @min_trains,
+    window: @window,
+    gap_multiple: @gap_multiple,
+    train_timeout: @train_timeout,
+  }
 }
 
 // The exit code is 2 for a bad option, and 1 for any other failure.
@@ -27,9 +43,8 @@ fn main() -> u8 {
 
   port = LocalPort.of_socket(socket) else panic("a listening socket has a port")
   Console.line("listening on {options.listen.line_with_port(port)}")
-  settings = Settings { min_trains: 5, window: 1000, gap_multiple: 3, train_timeout: 5s }
   was_told_to_stop =
-    tasks.cancel_when(() => serve(socket, settings), () => { _ = Signal.wait_for_term() })
+    tasks.cancel_when(() => serve(socket, options.settings()), () => { _ = Signal.wait_for_term() })
   if was_told_to_stop { 0 } else { io.report(1, "dispersion: the socket failed") }
 }
 

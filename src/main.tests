@@ -1,13 +1,14 @@
 // These tests run the real main on a simulated network and clock.
 import json
-import server/scenarios { checkpoint, send_sigterm, udp_connect_to, wait, write_bytes }
+import server/scenarios { checkpoint, run_command, send_sigterm, udp_connect_to, wait, write_bytes }
 import ./estimator { Report }
 import ./helpers { probe_datagram }
 
 with scenarios
 
-fn with_server(scenario: fn()) {
-  scenarios.run(main, settings: ["--listen", "127.0.0.1:8090"], scenario)
+fn with_server(options: Str = "", scenario: fn()) {
+  arguments = "--listen 127.0.0.1:8090 {options}"
+  scenarios.run(main, settings: arguments.words().list(), scenario)
 }
 
 // Sends a datagram, and returns the reply, which is empty if there's none.
@@ -101,4 +102,43 @@ test "a shutdown doesn't wait for an open train" {
     send_sigterm()
     expect since.exit_codes() == [0] and checkpoint().at - since.at < 1000
   })
+}
+
+test "the minimum and the window can be set" {
+  with_server("--min-trains 1 --window 1", () => {
+    sender = new_sender()
+    send_train(sender, 1, spaced(2ms))
+    expect query().capacity_bps == 6_000_000
+    send_train(sender, 2, spaced(1ms))
+    expect query().capacity_bps == 12_000_000
+  })
+}
+
+test "the gap multiple and the timeout can be set" {
+  with_server("--gap-multiple 1.5 --train-timeout 1m", () => {
+    sender = new_sender()
+    send_train(sender, 1, [(0, 0s), (1, 10s), (2, 15s), (3, 10s)])
+    send_train(sender, 2, [(0, 0s), (1, 10s), (2, 16s), (3, 10s)])
+    report = query()
+    expect report.accepted == 1 and report.rejected.get("outlier_gap") == 1
+  })
+}
+
+test "an option that makes no sense is refused by name" {
+  option = each(
+    "--min-trains 0",
+    "--min-trains 1001",
+    "--window 4",
+    "--window 100001",
+    "--gap-multiple 0.99",
+    "--train-timeout 0s",
+  )
+  scenarios.run(main, autostart: false, () => {
+    result = run_command("--listen 127.0.0.1:8090 {option}")
+    expect result.exit_code == 2 and result.stderr.contains(option.cut(' ').0)
+  })
+}
+
+test "a second responder can't have the port" {
+  with_server(() => { expect run_command("--listen 127.0.0.1:8090").exit_code == 1 })
 }
