@@ -1,28 +1,113 @@
-// Checks the built responder, for what a simulation can't show.
+// Checks the built responder, for what a simulation can't show: the kernel's timestamps, and the
+// largest sizes.
 import exec
+import json { Json }
 import net
 import settings
 import tasks
 
-fn query(socket: net.Socket) -> Text {
+data Report is Json { capacity_bps: Int?, accepted: Int, open: Int, rejected: Map<Text, Int> }
+
+fn Report.rejected_for(self, reason: Str) -> Int {
+  @rejected.get(reason) else panic("a report lists every reason")
+}
+
+// The reply also shows that all earlier probes have been read, so a sender that asks often enough
+// never overflows the responder's socket.
+fn query(socket: net.Socket) -> Report {
   if Udp.write(socket, "QUERY".pad_end(512)) is not :sent { panic("the query wasn't sent") }
   var reply = List<u8>()
-  if tasks.limit_waits(10s, () => Udp.receive(socket, edit reply, 512)) is not :ok(_, _) {
+  if tasks.limit_waits(30s, () => Udp.receive(socket, edit reply, 512)) is not :ok(_, _) {
     panic("the query got no reply")
   }
 
-  reply.utf8_lossy()
+  json.try_decode<Report>(reply.utf8_lossy()) else panic("the reply isn't a report")
+}
+
+fn send_probe(socket: net.Socket, id: Int, sequence: Int, count: u16, size: Size) {
+  var bytes = copy "PROB".bytes
+  bytes.put_be64(u64(id))
+  bytes.put_be16(u16(sequence))
+  bytes.put_be16(count)
+  bytes.grow_to(size, 0)
+  if Udp.write(socket, bytes) is not :sent { panic("a probe wasn't sent") }
+}
+
+// The responder is paused, so it reads both probes at once and only the kernel saw their spread. On
+// loopback a probe arrives during its send, which puts exact bounds on the figure.
+fn check_kernel_timestamps(server: exec.Child, socket: net.Socket) {
+  _ = tasks.sleep(500ms)  // Linux turns timestamps on in the background.
+  if Exec.signal(server, :stop, false) is not :done { panic("the server didn't pause") }
+  before_first = Clock.now()
+  send_probe(socket, 0, 0, count: 2, size: 1500)
+  after_first = Clock.now()
+  _ = tasks.sleep(100ms)
+  before_last = Clock.now()
+  send_probe(socket, 0, 1, count: 2, size: 1500)
+  after_last = Clock.now()
+  if Exec.signal(server, :cont, false) is not :done { panic("the server didn't resume") }
+
+  lowest = 12_000_000_000 / (after_last - before_first).micros()
+  highest = 12_000_000_000 / (before_last - after_first).micros()
+  figure = query(socket).capacity_bps else panic("there's no figure")
+  if not (lowest <= figure <= highest) { panic("{figure} isn't from {lowest} to {highest}") }
+}
+
+fn check_largest_train(socket: net.Socket) {
+  accepted = query(socket).accepted
+  for sequence in 0..1024 {
+    send_probe(socket, 1, sequence, count: 1024, size: 65_507)
+    _ = query(socket)
+  }
+
+  if query(socket).accepted != accepted + 1 { panic("the largest train wasn't accepted") }
+}
+
+fn check_full_table(socket: net.Socket) {
+  for id in 10_000..15_000 {
+    send_probe(socket, id, 0, count: 2, size: 16)
+    if id % 50 == 0 { _ = query(socket) }
+  }
+
+  report = query(socket)
+  if report.open != 4096 or report.rejected_for("crowded_out") != 5000 - 4096 {
+    panic("wrong counts for a full table: {json.encode(report)}")
+  }
+}
+
+// Each train stays open for one query's round trip, so its spread is never too short to measure.
+fn check_largest_window(socket: net.Socket) {
+  accepted = query(socket).accepted
+  for batch in 100_000..210_000 by 50 {
+    for sequence in 0..2 {
+      for id in batch..batch + 50 { send_probe(socket, id, sequence, count: 2, size: 16) }
+      _ = query(socket)
+    }
+  }
+
+  if query(socket).accepted != accepted + 110_000 { panic("a train wasn't accepted") }
 }
 
 fn main() {
   program = Env.get("PROGRAM") else panic("PROGRAM isn't set")
   port = settings.port("PORT") else panic("PORT isn't set")
-  command = exec.any_program(program, ["--listen", "127.0.0.1:{port}"])
-  :started(server) = exec.start(command, exec.Start { output: :pipe, error: :inherit })
+
+  // The multiple and the timeout are so large that a busy machine can't get a train rejected.
+  command = exec.any_program(program, [
+    "--listen=127.0.0.1:{port}",
+    "--min-trains=1",
+    "--window=100000",
+    "--gap-multiple=100000000",
+    "--train-timeout=1h",
+  ])
+  :started(server) = exec.start(command, exec.Start { output: :pipe, error: :discard })
     else panic("the server didn't start")
   if Exec.stream(server, :output)?.next() is none { panic("the server didn't start") }
-
   :ok(socket) = Udp.connect("127.0.0.1", port) else panic("there's no socket")
-  if not query(socket).contains(`"accepted":0`) { panic("wrong report") }
+
+  check_kernel_timestamps(server, socket)
+  check_largest_train(socket)
+  check_full_table(socket)
+  check_largest_window(socket)
   if exec.stop(server, :term, 10s) is not :exited(0) { panic("the server didn't stop cleanly") }
 }
