@@ -25,3 +25,22 @@
 5. Each train is counted once, as accepted or under one reason for rejection.
 6. A query sees a state that some order of the arrivals explains.
 7. Nobody can use the responder to flood someone else: no reply is larger than its query.
+
+## Other rules
+- A train is judged as soon as it has as many arrivals as its first one promised. A copy of a probe
+  that comes after that is ignored, and doesn't take back the estimate.
+- A train that has several faults is counted under the first in README.md's table. One that's
+  crowded out isn't looked at further.
+- A judged train's id is remembered for a minute, or until 65,536 more trains have been judged.
+  After that, a probe with that id begins a new train.
+- A gap of exactly the multiple is allowed. Short gaps never reject a train, and a train of two
+  probes has only one gap, so it's never an outlier.
+- The timeout runs on when probes are read, so a train that the responder is too stalled to read in
+  time is `lost`. So is one whose probes overflow the socket's buffer.
+- A flood of trains can get good ones lost or crowded out, though it adds no estimate unless its own
+  trains are accepted.
+- The figure doesn't age: it stays until more trains are accepted. The counts are since the start.
+- A query sees every probe that was read before it.
+- Log lines that nobody reads in time are dropped, and don't hold up probes.
+- SIGTERM or SIGINT drops the open trains and exits with 0. A bad option exits with 2, and a port
+  that can't be used with 1.

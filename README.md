@@ -1,6 +1,96 @@
 # Probe dispersion capacity estimator
 
-A UDP responder that estimates a path's narrowest link from trains of probes. See SPEC.md.
+A UDP responder that finds the capacity of the narrowest link between two sites. A sender fires
+short trains of equal-sized probes at it, and the narrowest link spreads each train out. From that
+spread the responder estimates a capacity, and it reports the median to any client that asks.
+
+## Running it
 
     stet build
     tmp/main --listen 127.0.0.1:9000
+
+| Option | Default | Meaning |
+|-|-|-|
+| `--listen HOST:PORT` | required | Where probes and queries arrive |
+| `--min-trains N` | 5 | How many trains to accept before publishing a figure |
+| `--window N` | 1000 | How many of the latest accepted trains the median is of, from `--min-trains` to 100,000 |
+| `--gap-multiple N` | 3 | A gap beyond this many median gaps rejects its train. At least 1, with up to two decimals |
+| `--train-timeout TIME` | 5s | How long a train has to arrive, from its first probe |
+
+This sends ten trains at about 1 Mbit/s, and asks for the result:
+
+```sh
+python3 - <<'END'
+import os, socket, struct, time
+s = socket.socket(socket.AF_INET, socket.SOCK_DGRAM)
+s.connect(("127.0.0.1", 9000))
+for _ in range(10):
+    train = os.urandom(8)
+    for sequence in range(8):
+        s.send((b"PROB" + train + struct.pack(">HH", sequence, 8)).ljust(1250))
+        time.sleep(0.01)  # This stands in for a link. A real sender pauses only between trains.
+s.settimeout(2)
+s.send(b"QUERY".ljust(512))
+print(s.recv(512).decode(), end="")
+END
+```
+
+Each train's estimate or rejection, and each published figure, is logged to standard error. Nothing
+is saved. Anyone who can reach the port can send trains and so move the figure, so put it behind a
+firewall that admits only your senders and clients.
+
+Arrivals are stamped by the kernel, to the microsecond. With 1,500-byte probes that's good for a few
+Gbit/s. Near 10 Gbit/s the gaps are a microsecond or less, and trains start to look like outliers.
+
+## Protocol
+
+A **probe** gets no reply. Its numbers are big-endian, and its size is that of the whole UDP payload.
+
+| Bytes | Field |
+|-|-|
+| 0 to 3 | `PROB` |
+| 4 to 11 | The train's id. A train is one id from one address and port, so use a new id for each |
+| 12 to 13 | The sequence number, from 0 |
+| 14 to 15 | How many probes the train has, from 2 to 1,024 |
+| 16 on | Any padding |
+
+A **query** is `QUERY`, padded with anything to at least 512 bytes, so that a forged one can't draw
+a reply larger than itself. The reply is one line of JSON:
+
+    {"capacity_bps":992000,"accepted":10,"min_trains":5,"open":0,"rejected":{"mismatched":0,"duplicated":0,"lost":0,"reordered":0,"untimed":0,"outlier_gap":0,"crowded_out":0},"ignored_datagrams":0}
+
+`capacity_bps` is in bits per second, and is null until `min_trains` have been accepted. `open`
+counts the trains that are still arriving. `ignored_datagrams` counts those that were neither a probe
+nor a query, and probes of a train that had already been judged.
+
+| Rejected as | Because |
+|-|-|
+| `mismatched` | Its probes differ in size, or in the count that they give |
+| `duplicated` | A sequence number came twice |
+| `lost` | A probe hadn't come by the timeout |
+| `reordered` | They all came, in another order |
+| `untimed` | The clock went backward during it, or didn't move at all |
+| `outlier_gap` | A gap is beyond the multiple of its median gap |
+| `crowded_out` | It was the oldest of 4,096 open trains when another began |
+
+## What's proved, and what's tested
+
+Proved, for every input:
+- Given a train's arrivals, it's accepted exactly when every probe came once, in order and alike,
+  time moved forward and never back, and no gap is beyond the multiple of the median gap.
+- Its estimate is its packet bits, times one less than its count, over its spread, rounded down to a
+  bit per second. The arithmetic can't overflow for any spread.
+- The figure is the median of the latest accepted estimates, and is one of them. There's a figure
+  exactly when the minimum has been accepted.
+- Recording a rejection leaves the figure as it was, and adds one to that reason's count alone.
+- Reading a datagram's fields never crashes, and one under 512 bytes is never taken for a query.
+
+Only tested: grouping probes into trains so that each is judged once, timeouts, which reason a
+rejected train gets, timestamps, options, the log, the reply's JSON and its size, and that queries
+racing with arrivals see a state that some order explains.
+
+## The code
+
+In src/, `responder` reads the socket and `wire` parses what comes. `estimator` is the task that
+owns the state: `grouping` holds its open trains, `train` judges each one, and `results` keeps the
+counts and the figure, with `median`. test/run.stet tries the built program.
