@@ -57,7 +57,7 @@ A **probe** gets no reply. Its numbers are big-endian, and its size is that of t
 A **query** is `QUERY`, padded with anything to at least 512 bytes, so that a forged one can't draw
 a reply larger than itself. The reply is one line of JSON:
 
-    {"capacity_bps":992000,"accepted":10,"min_trains":5,"open":0,"rejected":{"mismatched":0,"duplicated":0,"lost":0,"reordered":0,"untimed":0,"outlier_gap":0,"crowded_out":0},"ignored_datagrams":0}
+    {"capacity_bps":966744,"accepted":10,"min_trains":5,"open":0,"rejected":{"mismatched":0,"duplicated":0,"lost":0,"reordered":0,"untimed":0,"outlier_gap":0,"crowded_out":0},"ignored_datagrams":0}
 
 `capacity_bps` is in bits per second, and is null until `min_trains` have been accepted. `open`
 counts the trains that are still arriving. `ignored_datagrams` counts those that were neither a probe
@@ -78,6 +78,7 @@ nor a query, and probes of a train that had already been judged.
 Proved, for every input:
 - Given a train's arrivals, it's accepted exactly when every probe came once, in order and alike,
   time moved forward and never back, and no gap is beyond the multiple of the median gap.
+  Judging it never crashes.
 - Its estimate is its packet bits, times one less than its count, over its spread, rounded down to a
   bit per second. The arithmetic can't overflow for any spread.
 - The figure is the median of the latest accepted estimates, and is one of them. There's a figure

@@ -84,6 +84,7 @@ fn delivery_fault(arrivals: [Arrival]) -> Reason? {
 pub fn judge(arrivals: [Arrival], multiple: GapMultiple) -> Verdict {
   require not arrivals.is_empty()
   spec spread = arrivals[arrivals.size - 1].time - arrivals[0].time
+  claim never panics
   claim (result is :accepted(_))
     == (is_intact(arrivals)
       and spread > 0
