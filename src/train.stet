@@ -35,6 +35,27 @@ spec fn is_intact(arrivals: [Arrival]) -> Bool {
   }
 }
 
+spec fn has_mismatch(arrivals: [Arrival]) -> Bool {
+  any arrival in arrivals {
+    arrival.size != arrivals[0].size or arrival.count != arrivals[0].count
+  }
+}
+
+spec fn has_duplicate(arrivals: [Arrival]) -> Bool {
+  any later in 0..arrivals.size {
+    any earlier in 0..later { arrivals[earlier].sequence == arrivals[later].sequence }
+  }
+}
+
+// What went wrong on the way, as the first row of README.md's table that applies.
+spec fn first_delivery_fault(arrivals: [Arrival]) -> Reason? {
+  if arrivals.is_empty() { return :lost }
+  if has_mismatch(arrivals) { return :mismatched }
+  if has_duplicate(arrivals) { return :duplicated }
+  if arrivals.size < arrivals[0].count { return :lost }
+  if any place, arrival in arrivals { arrival.sequence != place } { :reordered } else { none }
+}
+
 // Whether `rate` is that many bits in that many nanoseconds, rounded down.
 spec fn is_rate(rate: Int, bits: Int, nanoseconds: Int) -> Bool {
   rate * nanoseconds <= bits * 1_000_000_000 < (rate + 1) * nanoseconds
@@ -68,6 +89,7 @@ fn has_outlier(gaps: [Int], multiple: GapMultiple) -> Bool {
 fn delivery_fault(arrivals: [Arrival]) -> Reason? {
   require not arrivals.is_empty()
   claim (result is none) == is_intact(arrivals)
+  claim result == first_delivery_fault(arrivals)
 
   first = arrivals[0]
   if arrivals.any(each => each.size != first.size or each.count != first.count) {
@@ -92,6 +114,14 @@ pub fn judge(arrivals: [Arrival], multiple: GapMultiple) -> Verdict {
       and not has_outlier(gaps_between(arrivals), multiple))
   claim if result is :accepted(rate) {
     is_rate(rate, 8 * arrivals[0].size * (arrivals.size - 1), spread)
+  }
+
+  claim if result is :rejected(reason) {
+    match first_delivery_fault(arrivals) {
+      some(fault) => reason == fault
+      none if spread <= 0 or gaps_between(arrivals).any(gap => gap < 0) => reason is :untimed
+      none => reason is :outlier_gap
+    }
   }
 
   if delivery_fault(arrivals) is some(reason) { return :rejected(reason) }

@@ -45,6 +45,35 @@ test "probes have to agree on their size and count" {
   expect judge(arrivals, 3) == :rejected(:mismatched)
 }
 
+// Each fault spoils a different part of a train of twelve, so any of them can be combined.
+fn with_faults(faults: [Reason]) -> List<Arrival> {
+  var gaps = List.filled(11, 1000)
+  if faults.has(:untimed) { gaps[8] = -1 }
+  if faults.has(:outlier_gap) { gaps[9] = 9000 }
+  var arrivals = with_gaps(gaps)
+  if faults.has(:mismatched) { arrivals[11].size = 1499 }
+  if faults.has(:duplicated) { arrivals[6].sequence = 5 }
+  if faults.has(:reordered) {
+    arrivals[1].sequence = 2
+    arrivals[2].sequence = 1
+  }
+
+  if faults.has(:lost) { arrivals.remove(4) }
+  arrivals
+}
+
+test "a train with any mix of faults is counted under the first in README.md's table" {
+  table_order: List<Reason> = [:mismatched, :duplicated, :lost, :reordered, :untimed, :outlier_gap]
+  faults = table_order.filter(_ => each(false, true))
+  expected: Verdict = if faults.first() is some(reason) {
+    :rejected(reason)
+  } else {
+    :accepted(12_000_000_000)
+  }
+
+  expect judge(with_faults(faults), 3) == expected
+}
+
 test "a gap may reach the multiple of the median gap, but not pass it" {
   expect judge(with_gaps([1000, 2500, 1000]), 2.5) == :accepted(8_000_000_000)
   expect judge(with_gaps([1000, 2501, 1000]), 2.5) == :rejected(:outlier_gap)
