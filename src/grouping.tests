@@ -9,9 +9,18 @@ fn ended(train: TrainKey, verdict: Verdict) -> Outcome { :ended(Judgment { train
 test "trains that overlap are told apart by their id and their sender" {
   var trains = new_trains()
   now = Clock.monotonic()
-  keys = [key(1), key(2), key(1, port: 4001)]
+  keys = [
+    key(1),
+    key(2),
+    key(1, from: "192.0.2.1:4001"),
+    key(1, from: "192.0.2.2:4000"),
+    key(1, from: "[2001:db8::1]:4000"),
+    key(1, from: "[2001:db8::2]:4000"),
+    key(1, from: "[2001:db9::1]:4000"),
+  ]
+
   for train in keys { expect trains.add(probe(train, 0, 2), now) == :waiting }
-  expect trains.open_count() == 3
+  expect trains.open_count() == keys.size
   for train in keys {
     expect trains.add(probe(train, 1, 2), now) == ended(train, gigabit)
   }

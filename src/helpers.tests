@@ -2,8 +2,8 @@ import addr
 import ./grouping { Probe, TrainKey }
 import ./train { Arrival, ProbeCount }
 
-pub fn key(id: Int, port: u16 = 4000) -> TrainKey {
-  sender = addr.Endpoint.read("192.0.2.1:{port}") else panic("that's an address")
+pub fn key(id: Int, from: Str = "192.0.2.1:4000") -> TrainKey {
+  sender = addr.Endpoint.read(from) else panic("that's an address")
   TrainKey { sender, id: u64(id) }
 }
 

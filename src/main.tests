@@ -85,6 +85,21 @@ test "senders that use the same id at once don't spoil each other's trains" {
   })
 }
 
+test "senders that differ only by address have their own trains" {
+  with_server(() => {
+    senders = [net.listen_udp("127.0.0.2", 4000), net.listen_udp("127.0.0.3", 4000)]
+    for sequence in [u16(0), 1] {
+      for sender in senders {
+        wait(1ms)
+        expect Udp.send(sender, "127.0.0.1", 8090, probe_datagram(1, sequence, 2)) is :sent
+      }
+    }
+
+    report = query()
+    expect report.accepted == 2 and report.ignored_datagrams == 0
+  })
+}
+
 test "only a padded query gets a reply" {
   with_server(() => {
     expect ask("QUERY".pad_end(511)) == ""
