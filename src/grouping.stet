@@ -4,11 +4,11 @@ import lru { Lru }
 import sorted { SortedMap }
 import ./train { Arrival, GapMultiple, Verdict }
 
-pub const max_open_trains = 4096
-
 // A judged train is remembered, so that a straggler or a copy doesn't count as another train.
 const remembered_for = 1m
-const max_remembered_trains = 65_536
+
+// How many trains can be open, and how many judged ones are remembered. Only tests change them.
+pub data Limits { open: Int = 4096, remembered: Int = 65_536 } where open >= 1, remembered >= 1
 
 pub data TrainKey { sender: addr.Endpoint, id: u64 }
 pub data Probe { train: TrainKey, arrival: Arrival }
@@ -24,16 +24,26 @@ type OpenTrain { serial: Int, deadline: MonotonicTime, arrivals: List<Arrival> }
 pub type Trains {
   gap_multiple: GapMultiple,
   timeout: Duration,
+  max_open: Int,
   open: Map<TrainKey, OpenTrain> = Map(),
 
   // The open trains by their serial numbers, which is also the order of their deadlines.
   by_age: SortedMap<Int, TrainKey> = SortedMap.new(),
   next_serial: Int = 0,
-  judged: Lru<TrainKey, ()> = Lru.new(max_remembered_trains, max_weight: 0),
+  judged: Lru<TrainKey, ()>,
 }
 
-pub fn Trains.new(gap_multiple: GapMultiple, timeout: Duration) -> Trains {
-  Trains { gap_multiple, timeout }
+pub fn Trains.new(
+  gap_multiple: GapMultiple,
+  timeout: Duration,
+  limits: Limits = Limits {},
+) -> Trains {
+  Trains {
+    gap_multiple,
+    timeout,
+    max_open: limits.open,
+    judged: Lru.new(limits.remembered, max_weight: 0),
+  }
 }
 
 pub fn Trains.open_count(self) -> Size { @open.size }
@@ -63,7 +73,7 @@ pub fn Trains.add(edit self, probe: Probe, now: MonotonicTime) -> Outcome {
 
   _ = @by_age.put(@next_serial, probe.train)
   @next_serial += 1
-  if @open.size <= max_open_trains { return :waiting }
+  if @open.size <= @max_open { return :waiting }
 
   // The oldest goes and not the newest, or a trickle of unfinished trains would shut out the rest.
   oldest = @oldest() else panic("a full table has an oldest train")

@@ -1,3 +1,4 @@
+import sim
 import ./helpers { key, probe }
 
 const gigabit: Verdict = :accepted(1_000_000_000)
@@ -75,6 +76,25 @@ test "a table full of unfinished trains makes room for a new one" {
   expect trains.add(probe(key(9999), 1, 2), now) == ended(key(9999), gigabit)
 }
 
+fn add_whole(edit trains: Trains, id: Int, now: MonotonicTime) {
+  expect trains.add(probe(key(id), 0, 2), now) == :waiting
+  expect trains.add(probe(key(id), 1, 2), now) == ended(key(id), gigabit)
+}
+
+test "a judged train is remembered until 65,536 more have been judged" {
+  set_time_limit(120s)
+  var trains = new_trains()
+  now = Clock.monotonic()
+  for id in 0..=65_535 { add_whole(edit trains, id, now) }
+
+  // This copy doesn't renew the train's place, or it wouldn't be the next to be forgotten.
+  expect trains.add(probe(key(0), 1, 2), now) == :late
+  add_whole(edit trains, 65_536, now)
+  expect trains.add(probe(key(1), 1, 2), now) == :late
+  expect trains.add(probe(key(65_536), 1, 2), now) == :late
+  add_whole(edit trains, 0, now)
+}
+
 type Small = u16 where it < 3
 data Step { id: Small, sequence: Small, after_seconds: Small }
 type Steps = List<Step> where it.size <= 25  // They take less than a minute in all.
@@ -92,4 +112,78 @@ test "each train is judged once, however its probes come" (steps: Steps) {
   while trains.expire_one(now + 5s) is some(judgment) { judged.push(judgment.train.id) }
   expect judged.sorted() == Set.of(steps.map(step => u64(step.id))).keys().sorted()
   expect trains.open_count() == 0
+}
+
+// A slow version of the rules in NOTES.md.
+data ModelTrain { key: TrainKey, began: MonotonicTime, arrivals: List<Arrival> }
+
+data Model {
+  limits: Limits,
+  open: List<ModelTrain> = [],  // In the order that they began.
+  judged: List<(TrainKey, MonotonicTime)> = [],
+}
+
+fn Model.end(edit self, at: Int, now: MonotonicTime) -> Judgment {
+  over = @open.remove(at)
+  @judged.push((over.key, now))
+  Judgment { train: over.key, verdict: train.judge(over.arrivals, 1.5) }
+}
+
+fn Model.expire_one(edit self, now: MonotonicTime) -> Judgment? {
+  @end(try @open.find_where(each => now - each.began >= 5s), now)
+}
+
+fn Model.add(edit self, probe: Probe, now: MonotonicTime) -> Outcome {
+  if @open.find_where(each => each.key == probe.train) is some(at) {
+    @open[at].arrivals.push(probe.arrival)
+    is_whole = @open[at].arrivals.size == @open[at].arrivals[0].count
+    return if is_whole { :ended(@end(at, now)) } else { :waiting }
+  }
+
+  latest = @judged.last_items(@limits.remembered)
+  if latest.any(((train, time)) => train == probe.train and now - time < 1m) { return :late }
+  @open.push(ModelTrain { key: probe.train, began: now, arrivals: [probe.arrival] })
+  if @open.size <= @limits.open { return :waiting }
+  ended(@end(0, now).train, :rejected(:crowded_out))
+}
+
+// Draws a probe from six trains. It's most often the one that its train needs next, so that some
+// trains are accepted.
+fn Model.draw_probe(self, time: Int) -> Probe {
+  from = sim.one_of(["192.0.2.1:4000", "192.0.2.1:4001", "192.0.2.2:4000"])
+  train = key(Sim.below(2), from)
+  arrivals = @open.first_where(each => each.key == train)?.arrivals else []
+  is_regular = Sim.below(6) > 0
+  count = if is_regular and arrivals.first() is some(first) {
+    first.count
+  } else {
+    u16(2 + Sim.below(3))
+  }
+
+  sequence = u16(if is_regular { arrivals.size } else { Sim.below(count) })
+  size = u16(if Sim.below(20) > 0 { 1500 } else { 1499 })
+  Probe { train, arrival: Arrival { sequence, count, size, time } }
+}
+
+type SmallLimit = Int where 1 <= it <= 6
+
+test "grouping agrees with a plain list, through full tables and long pauses" (
+  open: SmallLimit,
+  remembered: SmallLimit,
+) {
+  limits = Limits { open, remembered }
+  var trains = Trains.new(gap_multiple: 1.5, timeout: 5s, limits), model = Model { limits }
+  var now = Clock.monotonic()
+  for step in 0..200 {
+    if Sim.below(8) == 0 {
+      now += sim.one_of([1us, 1s, 4s, 5s - 1us, 5s, 55s, 1m - 1us, 1m])
+    }
+
+    while model.expire_one(now) is some(judgment) { expect trains.expire_one(now) == judgment }
+    expect trains.expire_one(now) is none
+    next = model.draw_probe(time: 12_000 * step)
+    expect trains.add(next, now) == model.add(next, now)
+    expect trains.open_count() == model.open.size
+    expect trains.next_deadline() == model.open.first().map(oldest => oldest.began + 5s)
+  }
 }
