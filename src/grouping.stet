@@ -19,19 +19,31 @@ pub type Outcome =
   | ended(Judgment)  // The probe ended its own train, or crowded out another.
   | late             // The probe's train has already been judged.
 
+// A train is open only while it's short of probes.
 type OpenTrain { serial: Int, deadline: MonotonicTime, arrivals: List<Arrival> }
+  claim 1 <= @arrivals.size < @arrivals[0].count
 
 pub type Trains {
-  gap_multiple: GapMultiple,
-  timeout: Duration,
+  pub readonly gap_multiple: GapMultiple,
+  pub readonly timeout: Duration,
   max_open: Int,
   open: Map<TrainKey, OpenTrain> = Map(),
 
-  // The open trains by their serial numbers, which is also the order of their deadlines.
-  by_age: SortedMap<Int, TrainKey> = SortedMap.new(),
-  next_serial: Int = 0,
+  // The open trains by their deadlines, and then by their serial numbers. So the oldest is first.
+  by_age: SortedMap<(MonotonicTime, Int), TrainKey> = SortedMap.new(),
+
+  // How many trains have ever been opened, which is also the next one's serial number.
+  pub readonly begun: Size = 0,
   judged: Lru<TrainKey, ()>,
 }
+  claim 1 <= @max_open and @open.size <= @max_open
+  claim @by_age.is_valid()
+  claim every key, train in @open {
+    train.serial < @begun and @by_age.get((train.deadline, train.serial)) == key
+  }
+  claim every entry in @by_age.entries() {
+    @open.get(entry.value) is some(train) and entry.key == (train.deadline, train.serial)
+  }
 
 pub fn Trains.new(
   gap_multiple: GapMultiple,
@@ -48,49 +60,72 @@ pub fn Trains.new(
 
 pub fn Trains.open_count(self) -> Size { @open.size }
 
-pub fn Trains.next_deadline(self) -> MonotonicTime? { @open.get(try @oldest())?.deadline }
+pub fn Trains.next_deadline(self) -> MonotonicTime? {
+  claim (result is none) == @open.is_empty()
+  claim if result is some(deadline) {
+    (every _, train in @open { deadline <= train.deadline })
+      and (any _, train in @open { deadline == train.deadline })
+  }
+
+  @by_age.first()?.key.0
+}
 
 // Judges the oldest train, if its time is up. Call this until it returns none before calling `add`.
 pub fn Trains.expire_one(edit self, now: MonotonicTime) -> Judgment? {
   if now < try @next_deadline() { return none }
-  @judge(try @oldest(), now)
+  key = @oldest()
+  Judgment { train: key, verdict: train.judge(@close(key, now), @gap_multiple) }
 }
 
 // A train with a hole stays open, because only waiting can tell a late probe from a lost one.
 pub fn Trains.add(edit self, probe: Probe, now: MonotonicTime) -> Outcome {
   if edit @open.get(probe.train) is some(open) {
-    open.arrivals.push(probe.arrival)
-    if open.arrivals.size < open.arrivals[0].count { return :waiting }
-    return :ended(@judge(probe.train, now))
+    if open.arrivals.size + 1 < open.arrivals[0].count {
+      open.arrivals.push(probe.arrival)
+      return :waiting
+    }
+
+    var arrivals = @close(probe.train, now)
+    arrivals.push(probe.arrival)
+    return :ended(Judgment { train: probe.train, verdict: train.judge(arrivals, @gap_multiple) })
   }
 
   if @judged.peek_index(probe.train, now) is not none { return :late }
-  @open[probe.train] = OpenTrain {
-    serial: @next_serial,
-    deadline: now + @timeout,
-    arrivals: [probe.arrival],
+  if @open.size < @max_open {
+    @begin(probe, now)
+    return :waiting
   }
 
-  _ = @by_age.put(@next_serial, probe.train)
-  @next_serial += 1
-  if @open.size <= @max_open { return :waiting }
-
   // The oldest goes and not the newest, or a trickle of unfinished trains would shut out the rest.
-  oldest = @oldest() else panic("a full table has an oldest train")
+  oldest = @oldest()
   _ = @close(oldest, now)
+  @begin(probe, now)
   :ended(Judgment { train: oldest, verdict: :rejected(:crowded_out) })
 }
 
-fn Trains.oldest(self) -> TrainKey? { @by_age.first()?.value }
+fn Trains.oldest(self) -> TrainKey {
+  proved require not @open.is_empty()
+  claim @open.get(result) is some(oldest) and every _, train in @open {
+    (oldest.deadline, oldest.serial) <= (train.deadline, train.serial)
+  }
 
-fn Trains.judge(edit self, key: TrainKey, now: MonotonicTime) -> Judgment {
-  arrivals = @close(key, now)
-  Judgment { train: key, verdict: train.judge(arrivals, @gap_multiple) }
+  @by_age.first()?.value else panic("each open train is listed by age")
+}
+
+fn Trains.begin(edit self, probe: Probe, now: MonotonicTime) {
+  proved require not @open.has(probe.train) and @open.size < @max_open
+
+  deadline = now + @timeout
+  @open[probe.train] = OpenTrain { serial: @begun, deadline, arrivals: [probe.arrival] }
+  _ = @by_age.put((deadline, @begun), probe.train)
+  @begun += 1
 }
 
 fn Trains.close(edit self, key: TrainKey, now: MonotonicTime) -> List<Arrival> {
+  proved require @open.has(key)
+
   open = @open.swap_remove(key) else panic("only an open train is closed")
-  _ = @by_age.remove(open.serial)
+  _ = @by_age.remove((open.deadline, open.serial))
   _ = @judged.put(key, (), weight: 0, expires: now + remembered_for)
   open.arrivals
 }
