@@ -61,6 +61,8 @@ pub fn run(settings: Settings) {
 type State { trains: Trains, results: Results, ignored_datagrams: Int = 0 }
 
 fn State.handle(edit self, request: Request, now: MonotonicTime) -> Report? {
+  proved require not @trains.has_overdue(now)
+
   match request {
     :query => return @report()
     :unreadable => @ignored_datagrams += 1

@@ -36,6 +36,9 @@ pub type Trains {
   pub readonly begun: Size = 0,
   judged: Lru<TrainKey, ()>,
 }
+  claim every method {
+    @gap_multiple == old @gap_multiple and @timeout == old @timeout and @max_open == old @max_open
+  }
   claim 1 <= @max_open and @open.size <= @max_open
   claim @by_age.is_valid()
   claim every key, train in @open {
@@ -45,11 +48,33 @@ pub type Trains {
     @open.get(entry.value) is some(train) and entry.key == (train.deadline, train.serial)
   }
 
+// What has come of a train since it was opened, in order. It's empty if the train isn't open.
+pub spec fn Trains.arrivals_of(self, key: TrainKey) -> [Arrival] {
+  if @open.get(key) is some(train) { train.arrivals } else { [] }
+}
+
+pub spec fn Trains.is_overdue(self, key: TrainKey, now: MonotonicTime) -> Bool {
+  @open.get(key) is some(train) and train.deadline <= now
+}
+
+pub spec fn Trains.has_overdue(self, now: MonotonicTime) -> Bool {
+  any _, train in @open { train.deadline <= now }
+}
+
+spec fn Trains.is_oldest(self, key: TrainKey) -> Bool {
+  @open.get(key) is some(oldest) and every _, train in @open {
+    (oldest.deadline, oldest.serial) <= (train.deadline, train.serial)
+  }
+}
+
 pub fn Trains.new(
   gap_multiple: GapMultiple,
   timeout: Duration,
   limits: Limits = Limits {},
 ) -> Trains {
+  claim result.gap_multiple == gap_multiple and result.timeout == timeout
+  claim result.begun == 0 and result.open_count() == 0 and result.max_open == limits.open
+
   Trains {
     gap_multiple,
     timeout,
@@ -70,8 +95,27 @@ pub fn Trains.next_deadline(self) -> MonotonicTime? {
   @by_age.first()?.key.0
 }
 
-// Judges the oldest train, if its time is up. Call this until it returns none before calling `add`.
+// Judges the oldest train, if its time is up.
 pub fn Trains.expire_one(edit self, now: MonotonicTime) -> Judgment? {
+  spec before = old self
+  claim (result is not none) == before.has_overdue(now)
+  claim if result is none { identical(self, before) }
+
+  // What came of the train is judged, and it's never enough for an estimate.
+  claim if result is some(Judgment { train: key, verdict }) {
+    before.is_overdue(key, now)
+      and before.is_oldest(key)
+      and not @open.has(key)
+      and verdict == train.judge(before.arrivals_of(key), @gap_multiple)
+      and verdict is :rejected(:mismatched | :duplicated | :lost)
+  }
+
+  claim every other: TrainKey {
+    other == result?.train or @open.get(other) == before.open.get(other)
+  }
+
+  claim @begun == before.begun and @open_count() == before.open_count() - Int(result is not none)
+
   if now < try @next_deadline() { return none }
   key = @oldest()
   Judgment { train: key, verdict: train.judge(@close(key, now), @gap_multiple) }
@@ -79,6 +123,43 @@ pub fn Trains.expire_one(edit self, now: MonotonicTime) -> Judgment? {
 
 // A train with a hole stays open, because only waiting can tell a late probe from a lost one.
 pub fn Trains.add(edit self, probe: Probe, now: MonotonicTime) -> Outcome {
+  proved require not @has_overdue(now)
+  spec before = old self
+  spec key = probe.train
+  spec came = before.arrivals_of(key) + [probe.arrival]
+  spec is_new = not before.open.has(key) and result is not :late
+  claim if result is :late { identical(self, before) and not @open.has(key) }
+
+  // Any other probe goes after all that came of its train. That list is judged once it's as long
+  // as its first probe promised, and is kept until then.
+  claim if result is not :late {
+    if came.size == came[0].count {
+      result == :ended(Judgment { train: key, verdict: train.judge(came, @gap_multiple) })
+        and not @open.has(key)
+    } else {
+      @arrivals_of(key) == came
+        and @open[key].deadline == if is_new { now + @timeout } else { before.open[key].deadline }
+    }
+  }
+
+  // Another train is touched only if it's the oldest, and a new one needs its place.
+  spec is_crowding = is_new and before.open.size == before.max_open
+  claim (result is :ended(_)) == (is_crowding or came.size == came[0].count)
+  claim if is_crowding {
+    result is :ended(Judgment { train: oldest, verdict: :rejected(:crowded_out) })
+      and before.is_oldest(oldest)
+      and not @open.has(oldest)
+  }
+
+  claim every other: TrainKey {
+    other == key
+      or (result is :ended(judgment) and other == judgment.train)
+      or @open.get(other) == before.open.get(other)
+  }
+
+  claim @begun == before.begun + Int(is_new)
+  claim @open_count() == before.open_count() + Int(is_new) - Int(result is :ended(_))
+
   if edit @open.get(probe.train) is some(open) {
     if open.arrivals.size + 1 < open.arrivals[0].count {
       open.arrivals.push(probe.arrival)
@@ -105,9 +186,7 @@ pub fn Trains.add(edit self, probe: Probe, now: MonotonicTime) -> Outcome {
 
 fn Trains.oldest(self) -> TrainKey {
   proved require not @open.is_empty()
-  claim @open.get(result) is some(oldest) and every _, train in @open {
-    (oldest.deadline, oldest.serial) <= (train.deadline, train.serial)
-  }
+  claim @is_oldest(result)
 
   @by_age.first()?.value else panic("each open train is listed by age")
 }
