@@ -40,6 +40,7 @@ pub type Trains {
     @gap_multiple == old @gap_multiple and @timeout == old @timeout and @max_open == old @max_open
   }
   claim 1 <= @max_open and @open.size <= @max_open
+  claim lru.is_well_formed(@judged) and @judged.max_weight == 0
   claim @by_age.is_valid()
   claim every key, train in @open {
     train.serial < @begun and @by_age.get((train.deadline, train.serial)) == key
@@ -67,6 +68,24 @@ spec fn Trains.is_oldest(self, key: TrainKey) -> Bool {
   }
 }
 
+pub spec fn Trains.remembers(self, key: TrainKey, time: MonotonicTime) -> Bool {
+  lru.live_value_of(@judged, key, time) is not none
+}
+
+// The train that ended is now remembered for a minute, and no other is remembered for longer than
+// it was. Lru's claims don't say which train it forgets when it's full, so that's left to tests.
+spec fn Trains.has_noted(self, ended: TrainKey, now: MonotonicTime, before: Trains) -> Bool {
+  every key: TrainKey {
+    every time: MonotonicTime {
+      if key == ended {
+        @remembers(key, time) == (time < now + 1m)
+      } else {
+        before.remembers(key, time) or not @remembers(key, time)
+      }
+    }
+  }
+}
+
 pub fn Trains.new(
   gap_multiple: GapMultiple,
   timeout: Duration,
@@ -74,6 +93,7 @@ pub fn Trains.new(
 ) -> Trains {
   claim result.gap_multiple == gap_multiple and result.timeout == timeout
   claim result.begun == 0 and result.open_count() == 0 and result.max_open == limits.open
+  claim result.judged.size() == 0
 
   Trains {
     gap_multiple,
@@ -100,13 +120,16 @@ pub fn Trains.expire_one(edit self, now: MonotonicTime) -> Judgment? {
   spec before = old self
   claim (result is not none) == before.has_overdue(now)
   claim if result is none { identical(self, before) }
-
-  // What came of the train is judged, and it's never enough for an estimate.
-  claim if result is some(Judgment { train: key, verdict }) {
+  claim if result is some(Judgment { train: key, .. }) {
     before.is_overdue(key, now)
       and before.is_oldest(key)
       and not @open.has(key)
-      and verdict == train.judge(before.arrivals_of(key), @gap_multiple)
+      and @has_noted(key, now, before)
+  }
+
+  // What came of the train is judged, and it's never enough for an estimate.
+  claim if result is some(Judgment { train: key, verdict }) {
+    verdict == train.judge(before.arrivals_of(key), @gap_multiple)
       and verdict is :rejected(:mismatched | :duplicated | :lost)
   }
 
@@ -128,7 +151,12 @@ pub fn Trains.add(edit self, probe: Probe, now: MonotonicTime) -> Outcome {
   spec key = probe.train
   spec came = before.arrivals_of(key) + [probe.arrival]
   spec is_new = not before.open.has(key) and result is not :late
-  claim if result is :late { identical(self, before) and not @open.has(key) }
+  claim (result is :late) == (not before.open.has(key) and before.remembers(key, now))
+  claim match result {
+    :late => identical(self, before)
+    :waiting => identical(@judged, before.judged)
+    :ended(judgment) => @has_noted(judgment.train, now, before)
+  }
 
   // Any other probe goes after all that came of its train. That list is judged once it's as long
   // as its first probe promised, and is kept until then.
