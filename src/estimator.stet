@@ -51,7 +51,7 @@ pub fn run(settings: Settings) {
     deadline = state.trains.next_deadline() else MonotonicTime.distant_future()
     call = tasks.limit_waits(deadline - Clock.monotonic(), () => mailbox.receive(Inbox))
     now = Clock.monotonic()
-    while state.trains.expire_one(now) is some(judgment) { state.record(judgment) }
+    state.expire(now)
     if call is some((ticket, request)) { Inbox.reply(ticket, state.handle(request, now)) }
   }
 
@@ -59,9 +59,46 @@ pub fn run(settings: Settings) {
 }
 
 type State { trains: Trains, results: Results, ignored_datagrams: Int = 0 }
+  // Each train that has begun is either open or counted, and only once.
+  claim @trains.begun == @trains.open_count() + @results.judged_count()
+
+fn State.expire(edit self, now: MonotonicTime) {
+  claim not @trains.has_overdue(now)
+  claim @results.has_same_estimates(old @results)
+  claim @ignored_datagrams == old @ignored_datagrams
+
+  while @trains.expire_one(now) is some(judgment) { record(edit @results, judgment) }
+}
 
 fn State.handle(edit self, request: Request, now: MonotonicTime) -> Report? {
   proved require not @trains.has_overdue(now)
+  claim match request {
+    :query => identical(self, old self) and result == @report()
+    :unreadable =>
+      identical(self, State { ..old self, ignored_datagrams: old @ignored_datagrams + 1 })
+    :probe(_) => true
+  }
+
+  // Nothing moves the figure but the last probe of a train that's accepted.
+  claim @results.has_same_estimates(old @results)
+    or request is :probe(probe)
+      and train.judge(
+        (old @trains).arrivals_of(probe.train) + [probe.arrival],
+        @trains.gap_multiple,
+      ) is :accepted(_)
+
+  claim if request is :probe(probe) {
+    Trains.add.calls.size == 1
+      and every Trains.add(_, added, time) returned outcome {
+        added == probe
+          and time == now
+          and match outcome {
+            :ended(judgment) => @results.has_recorded(judgment.verdict, old @results)
+            :waiting | :late => identical(@results, old @results)
+          }
+          and @ignored_datagrams == old @ignored_datagrams + Int(outcome is :late)
+      }
+  }
 
   match request {
     :query => return @report()
@@ -69,15 +106,15 @@ fn State.handle(edit self, request: Request, now: MonotonicTime) -> Report? {
     :probe(probe) => match @trains.add(probe, now) {
       :waiting => {}
       :late => @ignored_datagrams += 1
-      :ended(judgment) => @record(judgment)
+      :ended(judgment) => record(edit @results, judgment)
     }
   }
 
   none
 }
 
-fn State.record(edit self, judgment: Judgment) {
-  @results.record(judgment.verdict)
+fn record(edit results: Results, judgment: Judgment) {
+  results.record(judgment.verdict)
   sender = judgment.train.sender
   id = judgment.train.id
   match judgment.verdict {
@@ -92,10 +129,10 @@ fn State.record(edit self, judgment: Judgment) {
         ("train", "{id}"),
         ("estimate_bps", "{estimate}"),
       ])
-      if @results.figure() is some(figure) {
+      if results.figure() is some(figure) {
         logging.info("estimate published", [
           ("capacity_bps", "{figure}"),
-          ("accepted", "{@results.accepted}"),
+          ("accepted", "{results.accepted}"),
         ])
       }
     }
@@ -105,6 +142,10 @@ fn State.record(edit self, judgment: Judgment) {
 fn State.report(self) -> Report {
   claim result.capacity_bps == @results.figure() and result.accepted == @results.accepted
   claim (result.capacity_bps is none) == (result.accepted < result.min_trains)
+  claim result.open == @trains.open_count() and result.ignored_datagrams == @ignored_datagrams
+  claim every reason: Reason {
+    result.rejected.get(reason.name) == @results.rejected_for(reason)
+  }
 
   Report {
     capacity_bps: @results.figure(),

@@ -21,6 +21,7 @@ pub type Results {
 
 pub fn Results.new(min_trains: TrainCount, window: TrainCount) -> Results {
   claim result.accepted == 0 and result.min_trains == min_trains and result.window == window
+  claim result.judged_count() == 0
 
   Results { min_trains, window }
 }
@@ -34,19 +35,35 @@ pub fn Results.figure(self) -> BitsPerSecond? {
 
 pub fn Results.rejected_for(self, reason: Reason) -> Int { @rejected.get(reason) else 0 }
 
-pub fn Results.record(edit self, verdict: Verdict) {
-  claim @min_trains == old @min_trains and @window == old @window
-  claim if verdict is :accepted(estimate) {
-    @accepted == old @accepted + 1
+pub spec fn Results.judged_count(self) -> Int {
+  @accepted + Reason.all.sum(reason => @rejected_for(reason))
+}
+
+// Whether no train has been accepted since `before`, so that this figure and all later ones are as
+// they would have been.
+pub spec fn Results.has_same_estimates(self, before: Results) -> Bool {
+  @accepted == before.accepted and @latest == before.latest and @figure() == before.figure()
+}
+
+// Whether these are the results `before`, with one more verdict.
+pub spec fn Results.has_recorded(self, verdict: Verdict, before: Results) -> Bool {
+  estimates_are_right = match verdict {
+    :rejected(_) => @has_same_estimates(before)
+    :accepted(estimate) => @accepted == before.accepted + 1
       and @latest
-        == (if old @accepted < @window { old @latest } else { (old @latest)[1..] }) + [estimate]
-  } else {
-    @accepted == old @accepted and @latest == old @latest and @figure() == (old self).figure()
+        == (if before.accepted < before.window { before.latest } else { before.latest[1..] })
+          + [estimate]
   }
 
-  claim every reason: Reason {
-    @rejected_for(reason) == (old self).rejected_for(reason) + Int(verdict == :rejected(reason))
+  estimates_are_right and every reason: Reason {
+    @rejected_for(reason) == before.rejected_for(reason) + Int(verdict == :rejected(reason))
   }
+}
+
+pub fn Results.record(edit self, verdict: Verdict) {
+  claim @min_trains == old @min_trains and @window == old @window
+  claim @has_recorded(verdict, old self)
+  claim @judged_count() == (old self).judged_count() + 1
 
   match verdict {
     :rejected(reason) => @rejected.get_or_insert(reason, 0) += 1
