@@ -42,6 +42,23 @@ pub fn query() -> Report {
 // Serves the inbox until it's canceled. It also wakes at each open train's deadline, so that a loss
 // is logged even if nothing else arrives.
 pub fn run(settings: Settings) {
+  claim before State.expire(state, _) { state.follows(settings) }
+  claim before State.handle(state, _, _) { state.follows(settings) }
+  claim never uses Results.record except [State.expire, State.handle]
+
+  // No request is dropped or made up, and the reply is the one that handling it gave.
+  claim after mailbox.receive<Request, Report?>(_) returned some((_, received)) {
+    State.handle(request: received) called
+  }
+
+  claim before State.handle(_, request, _) {
+    last mailbox.receive<Request, Report?>(_) returned some((_, received)) and received == request
+  }
+
+  claim before Inbox.reply(_, reply) {
+    last State.handle returned answer and identical(answer, reply)
+  }
+
   var state = State {
     trains: Trains.new(settings.gap_multiple, settings.train_timeout),
     results: Results.new(settings.min_trains, settings.window),
@@ -61,6 +78,13 @@ pub fn run(settings: Settings) {
 type State { trains: Trains, results: Results, ignored_datagrams: Int = 0 }
   // Each train that has begun is either open or counted, and only once.
   claim @trains.begun == @trains.open_count() + @results.judged_count()
+
+spec fn State.follows(self, settings: Settings) -> Bool {
+  @trains.gap_multiple == settings.gap_multiple
+    and @trains.timeout == settings.train_timeout
+    and @results.min_trains == settings.min_trains
+    and @results.window == settings.window
+}
 
 fn State.expire(edit self, now: MonotonicTime) {
   claim not @trains.has_overdue(now)

@@ -31,6 +31,15 @@ fn Options.settings(self) -> Settings {
 
 // The exit code is 2 for a bad option, and 1 for any other failure.
 fn main() -> u8 {
+  claim before estimator.run(settings) {
+    any cli.read<Options>(_, _, _, _, _) returned options {
+      settings.min_trains == options.min_trains
+        and settings.window == options.window
+        and settings.gap_multiple == options.gap_multiple
+        and settings.train_timeout == options.train_timeout
+    }
+  }
+
   options = cli.read<Options>("dispersion") catch e { return cli.report(e) }
   _serving = serving.begin()
   socket = net.listen_udp(options.listen.host, options.listen.port) catch e {
