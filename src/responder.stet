@@ -16,6 +16,12 @@ pub fn enable_timestamps(socket: net.Socket) -> Bool {
 }
 
 fn stamped_probe(header: ProbeHeader, received: sockets.Received) -> Probe {
+  claim result.train.sender == received.sender.endpoint() and result.train.id == header.train_id
+  claim result.arrival.sequence == header.sequence and result.arrival.count == header.count
+  claim result.arrival.size == received.size
+  claim received.time is some(time)
+    and result.arrival.time == 1000 * (time - Moment.epoch()).micros()
+
   sender = received.sender.endpoint() else panic("a UDP sender has an address")
   moment = received.time else panic("the socket has timestamps enabled")
   Probe {
@@ -32,6 +38,19 @@ fn stamped_probe(header: ProbeHeader, received: sockets.Received) -> Probe {
 // Submits probes until a query comes, and returns its sender. They're submitted one at a time,
 // because a task for each could reorder them.
 fn receive_until_query(socket: net.Socket) -> tasks.Next<net.Peer> {
+  claim after wire.parse(_) returned some(:probe(_)) { estimator.submit called }
+  claim before estimator.submit(probe) {
+    last wire.parse returned some(:probe(header))
+      and last Datagrams.receive returned :ok(received)
+      and probe == stamped_probe(header, received)
+  }
+
+  claim if succeeds and result is :ok(client) {
+    last wire.parse returned some(:query)
+      and last Datagrams.receive returned :ok(received)
+      and client == received.sender
+  }
+
   var bytes = List<u8>()
   loop {
     bytes.clear()

@@ -13,6 +13,16 @@ pub type Message = probe(ProbeHeader) | query
 pub fn parse(datagram: [u8]) -> Message? {
   claim never panics
   claim (result is some(:query)) == (datagram.starts_with("QUERY") and datagram.size >= 512)
+  claim (result is some(:probe(_)))
+    == (datagram.starts_with("PROB")
+      and datagram.size >= 16
+      and 2 <= big_endian(datagram[14..16]) <= 1024
+      and big_endian(datagram[12..14]) < big_endian(datagram[14..16]))
+  claim if result is some(:probe(header)) {
+    header.train_id == big_endian(datagram[4..12])
+      and header.sequence == big_endian(datagram[12..14])
+      and header.count == big_endian(datagram[14..16])
+  }
 
   if datagram.starts_with("QUERY") and datagram.size >= min_query_size { return :query }
   if not datagram.starts_with("PROB") { return none }
