@@ -9,6 +9,15 @@ import ./responder
 import ./results { TrainCount }
 import ./train { GapMultiple }
 
+// Nothing is ever sent but the reply to a query, so the responder can't be used to flood anyone.
+claim never uses network except [
+  net.listen_udp,
+  LocalPort.of_socket,
+  Datagrams.set_option,
+  Datagrams.receive,
+  responder.answer_query,
+]
+
 // Estimates the capacity of a path's narrowest link from trains of UDP probes.
 data Options is cli.Cli {
   listen: net.Address,            // where probes and queries arrive

@@ -65,6 +65,10 @@ fn receive_until_query(socket: net.Socket) -> tasks.Next<net.Peer> {
 
 // A client that gets no reply asks again, as it must when the network loses one.
 fn answer_query(socket: net.Socket, client: net.Peer) {
+  claim never uses network except [Udp.reply]
+  claim Udp.reply.calls.size <= 1
+  claim before Udp.reply(_, to, bytes) { to == client and bytes.size <= 512 }
+
   report = estimator.query() catch _ { return }  // The responder is stopping.
   _ = Udp.reply(socket, client, wire.encode_report(report))
 }
@@ -72,6 +76,8 @@ fn answer_query(socket: net.Socket, client: net.Peer) {
 // Each query has a task of its own, so a reply that has to wait doesn't hold up the datagrams
 // behind it. Returns true if it was canceled, and false if the socket failed.
 pub fn serve(socket: net.Socket) -> Bool {
+  claim before answer_query(_, client) { receive_until_query returned :ok(client) }
+
   tasks.workers<net.Peer>(
     limits: tasks.request_limits,
     () => receive_until_query(socket) catch _ { :done },  // The responder is stopping.

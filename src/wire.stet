@@ -32,4 +32,7 @@ pub fn parse(datagram: [u8]) -> Message? {
   if sequence < count { :probe(ProbeHeader { train_id, sequence, count }) } else { none }
 }
 
-pub fn encode_report(report: Report) -> Text { "{json.encode(report)}\n" }
+// A proof can't see how long JSON is, so each reply's size is checked as it's made.
+pub type Reply = Text where it.size <= min_query_size
+
+pub fn encode_report(report: Report) -> Reply { "{json.encode(report)}\n" }
