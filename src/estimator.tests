@@ -46,6 +46,28 @@ test "a straggler isn't a second train" {
   expect report.rejected.get("lost") == 1 and report.rejected.values().sum() == 1
 }
 
+test "a last probe that races with the timeout and a query leaves its train counted once" {
+  pause = each(5s - 1us, 5s, 5s + 1us)
+  simulate(only: [], () => with_estimator(() => {
+    submit_train(1, [0, 1])
+    reports = tasks.map_index(3, caller => {
+      _ = tasks.sleep(pause)
+      if caller == 0 { submit_train(1, [2]) }
+      query()
+    })
+
+    for report in reports {
+      expect report.open + report.accepted + report.rejected.values().sum() == 1
+    }
+
+    // The probe either finished its train or was ignored.
+    last = query()
+    expect last.open == 0 and last.accepted + last.ignored_datagrams == 1
+    expect last.rejected.get("lost") == last.ignored_datagrams
+    if pause >= 5s { expect last.accepted == 0 }
+  }))
+}
+
 test "a call fails once the estimator has stopped" {
   with_estimator(() => {})
   expect query() fails _

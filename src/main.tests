@@ -1,6 +1,8 @@
 // These tests run the real main on a simulated network and clock.
 import json
-import server/scenarios { checkpoint, run_command, send_sigterm, udp_connect_to, wait, write_bytes }
+import server/scenarios {
+  checkpoint, move_clock, run_command, send_sigterm, udp_connect_to, wait, write_bytes,
+}
 import ./estimator { Report }
 import ./helpers { probe_datagram }
 
@@ -136,6 +138,57 @@ test "the gap multiple and the timeout can be set" {
     send_train(sender, 2, [(0, 0s), (1, 10s), (2, 16s), (3, 10s)])
     report = query()
     expect report.accepted == 1 and report.rejected.get("outlier_gap") == 1
+  })
+}
+
+test "by default a gap may be three median gaps, and a train has five seconds" {
+  with_server(() => {
+    sender = new_sender()
+    send_train(sender, 1, [(0, 0s), (1, 100ms), (2, 300ms), (3, 100ms)])
+    send_train(sender, 2, [(0, 0s), (1, 100ms), (2, 301ms), (3, 100ms)])
+    send_train(sender, 3, [(0, 0s), (1, 2s), (2, 2s), (3, 999ms)])
+    send_train(sender, 4, [(0, 0s), (1, 2s), (2, 2s), (3, 1s)])
+    report = query()
+    expect report.accepted == 2 and report.ignored_datagrams == 1
+    expect report.rejected.get("outlier_gap") == 1 and report.rejected.get("lost") == 1
+  })
+}
+
+// The figure is the slow link's for as long as at least half of the window is.
+test "by default the median is of the latest 1,000 trains" {
+  set_time_limit(120s)
+  with_server(() => {
+    sender = new_sender()
+    for id in 0..1000 { send_train(sender, u64(id), spaced(2ms)) }
+    for id in 1000..1500 { send_train(sender, u64(id), spaced(1ms)) }
+    expect query().capacity_bps == 6_000_000
+    send_train(sender, 1500, spaced(1ms))
+    expect query().capacity_bps == 12_000_000
+  })
+}
+
+test "the figure and the counts don't age" {
+  with_server("--min-trains 1", () => {
+    sender = new_sender()
+    send_train(sender, 1, spaced(1ms))
+    send_train(sender, 2, spaced(1ms, [0, 2, 1, 3]))
+    before = query()
+    wait(24h * 400)
+    expect before.capacity_bps == 12_000_000 and query() == before
+  })
+}
+
+// A scene's datagrams are stamped by a clock that move_clock leaves alone, so what a change of date
+// does to a train's gaps is in train.tests.
+test "a change of date doesn't move a train's deadline" {
+  change = each(-1h, 1h)
+  with_server(() => {
+    send_train(new_sender(), 1, spaced(1ms, [0, 1]))
+    move_clock(change)
+    wait(4s)
+    expect query().open == 1
+    wait(1s)
+    expect query().rejected.get("lost") == 1
   })
 }
 
