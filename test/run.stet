@@ -1,5 +1,5 @@
-// Checks the built responder, for what a simulation can't show: the kernel's timestamps, and the
-// largest sizes.
+// Checks the built responder, for what a simulation can't show: the kernel's timestamps, the
+// largest sizes, and a log that nobody reads.
 import exec
 import json { Json }
 import net
@@ -75,22 +75,32 @@ fn check_full_table(socket: net.Socket) {
   }
 }
 
-// Each train stays open for one query's round trip, so its spread is never too short to measure.
-fn check_largest_window(socket: net.Socket) {
-  accepted = query(socket).accepted
-  for batch in 100_000..210_000 by 50 {
+// Sends trains of two probes. Each stays open for one query's round trip, so its spread is never
+// too short to measure.
+fn send_pairs(socket: net.Socket, trains: Size) {
+  for batch in 100_000..100_000 + trains by 50 {
     for sequence in 0..2 {
       for id in batch..batch + 50 { send_probe(socket, id, sequence, count: 2, size: 16) }
       _ = query(socket)
     }
   }
+}
 
+fn check_largest_window(socket: net.Socket) {
+  accepted = query(socket).accepted
+  send_pairs(socket, 110_000)
   if query(socket).accepted != accepted + 110_000 { panic("a train wasn't accepted") }
 }
 
-fn main() {
+// The log of these trains is many times what the pipe and the responder's own buffer hold.
+fn check_unread_log(socket: net.Socket) {
+  _ = tasks.sleep(500ms)  // Linux turns timestamps on in the background.
+  send_pairs(socket, 110_000)
+  if query(socket).accepted != 110_000 { panic("a full log held up a train") }
+}
+
+fn start(port: net.Port, log: exec.Stdio) -> (exec.Child, net.Socket) {
   program = Env.get("PROGRAM") else panic("PROGRAM isn't set")
-  port = settings.port("PORT") else panic("PORT isn't set")
 
   // The multiple and the timeout are so large that a busy machine can't get a train rejected.
   command = exec.any_program(program, [
@@ -100,14 +110,25 @@ fn main() {
     "--gap-multiple=100000000",
     "--train-timeout=1h",
   ])
-  :started(server) = exec.start(command, exec.Start { output: :pipe, error: :discard })
+  :started(server) = exec.start(command, exec.Start { output: :pipe, error: log })
     else panic("the server didn't start")
   if Exec.stream(server, :output)?.next() is none { panic("the server didn't start") }
   :ok(socket) = Udp.connect("127.0.0.1", port) else panic("there's no socket")
+  (server, socket)
+}
 
+fn main() {
+  port = settings.port("PORT") else panic("PORT isn't set")
+  (server, socket) = start(port, log: :discard)
   check_kernel_timestamps(server, socket)
   check_largest_train(socket)
   check_full_table(socket)
   check_largest_window(socket)
   if exec.stop(server, :term, 10s) is not :exited(0) { panic("the server didn't stop cleanly") }
+
+  (unread_server, unread_socket) = start(port, log: :pipe)
+  check_unread_log(unread_socket)
+  if exec.stop(unread_server, :int, 30s) is not :exited(0) {
+    panic("SIGINT didn't stop it cleanly")
+  }
 }
