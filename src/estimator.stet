@@ -90,6 +90,10 @@ fn State.expire(edit self, now: MonotonicTime) {
   claim not @trains.has_overdue(now)
   claim @results.has_same_estimates(old @results)
   claim @ignored_datagrams == old @ignored_datagrams
+  claim before Trains.expire_one(_, time) { time == now }
+  claim before Results.record(_, verdict) {
+    last Trains.expire_one returned some(judgment) and verdict == judgment.verdict
+  }
 
   while @trains.expire_one(now) is some(judgment) { record(edit @results, judgment) }
 }
@@ -166,6 +170,7 @@ fn record(edit results: Results, judgment: Judgment) {
 fn State.report(self) -> Report {
   claim result.capacity_bps == @results.figure() and result.accepted == @results.accepted
   claim (result.capacity_bps is none) == (result.accepted < result.min_trains)
+  claim result.min_trains == @results.min_trains
   claim result.open == @trains.open_count() and result.ignored_datagrams == @ignored_datagrams
   claim every reason: Reason {
     result.rejected.get(reason.name) == @results.rejected_for(reason)
