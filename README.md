@@ -77,16 +77,17 @@ nor a query, and probes of a train that had already been judged.
 
 Proved, for every input:
 - **Reading.** A datagram is taken for a probe or a query exactly when it's laid out as above, and
-  reading its fields never crashes. Each probe is handed on with its own fields, sender, size and
-  timestamp.
-- **Grouping.** The list that's judged is all that came of that train while it was open, in the order
-  that the estimator got it, and it's judged with `--gap-multiple`. A probe never joins another train,
-  or one whose time is up.
+  reading its fields never crashes. Each probe is handed on with the fields that were parsed, and
+  the sender, size and timestamp that the socket gave.
+- **Grouping.** The list that's judged is all that came of that train while it was open, in the
+  order that the estimator got it, and it's judged with `--gap-multiple`. A probe never joins
+  another train, or one whose time is up.
 - **Ending.** A train ends only when it has as many probes as its first promised, when
   `--train-timeout` has passed, or when it's the oldest in a full table and another begins.
-- **Judging.** A train is accepted exactly when every probe came once, in order and alike, time moved
-  forward and never back, and no gap is beyond the multiple of the median gap. Otherwise it gets the
-  first reason in the table that applies, unless it's crowded out. Judging it never crashes.
+- **Judging.** A train is accepted exactly when every probe came once, in order and alike, time
+  moved forward and never back, and no gap is beyond the multiple of the median gap. Otherwise it
+  gets the first reason in the table that applies, unless it's crowded out. Judging it never
+  crashes.
 - **The estimate** is its packet bits, times one less than its count, over its spread, rounded down
   to a bit per second. The arithmetic can't overflow for any spread.
 - **Counting.** The trains that have begun are always as many as the open, the accepted and the
@@ -94,20 +95,20 @@ Proved, for every input:
   when its train isn't open and is remembered as judged, which lasts a minute at most.
 - **The figure** is the median of the latest `--window` accepted estimates, and is one of them.
   There's a figure exactly when `--min-trains` have been accepted.
-- **Nothing moves the figure** but the last probe of an accepted train. A rejected train, a timeout, a
-  late probe and an unreadable datagram all leave it alone, and a query changes nothing.
+- **Nothing moves the figure** but the last probe of an accepted train. A rejected train, a timeout,
+  a late probe and an unreadable datagram all leave it alone, and a query changes nothing.
 - **Sending.** Nothing is sent but replies, and only to an address that a query came from. The task
   that answers a query sends one datagram at most.
 
-Checked at run time: that a reply is at most 512 bytes, and so no larger than its query. A longer one
-wouldn't be sent. That the longest possible report fits is tested.
+Checked at run time: that a reply is at most 512 bytes, and so no larger than its query. A longer
+one wouldn't be sent. That the longest possible report fits is tested.
 
 The proofs stop at the socket, the clocks, the mailbox, the pool of tasks and the JSON. So these are
 only tested:
 - That the mailbox delivers each probe once and in order, that each query gets one task and its own
   answer, and that queries racing with arrivals see a state that some order explains.
-- That a judged train is remembered for the whole minute, unless 65,536 more are judged. So a straggler
-  not counting as a second train is only tested, as is the table's size of 4,096.
+- That a judged train is remembered for the whole minute, unless 65,536 more are judged. So a
+  straggler not counting as a second train is only tested, as is the table's size of 4,096.
 - That the estimator wakes at a deadline, and that the timestamps are the kernel's.
 - Reading the options and their defaults, the reply's JSON, the log, and shutting down.
 

@@ -18,6 +18,8 @@ claim never uses network except [
   responder.answer_query,
 ]
 
+claim never uses responder.answer_query except [responder.serve]
+
 // Estimates the capacity of a path's narrowest link from trains of UDP probes.
 data Options is cli.Cli {
   listen: net.Address,            // where probes and queries arrive

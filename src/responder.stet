@@ -38,6 +38,7 @@ fn stamped_probe(header: ProbeHeader, received: sockets.Received) -> Probe {
 // Submits probes until a query comes, and returns its sender. They're submitted one at a time,
 // because a task for each could reorder them.
 fn receive_until_query(socket: net.Socket) -> tasks.Next<net.Peer> {
+  claim before Datagrams.receive(_, into, _) { into.is_empty() }
   claim after wire.parse(_) returned some(:probe(_)) { estimator.submit called }
   claim before estimator.submit(probe) {
     last wire.parse returned some(:probe(header))
