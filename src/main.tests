@@ -111,6 +111,33 @@ test "only a padded query gets a reply" {
   })
 }
 
+// Sends a query to one of the machine's addresses, and returns where the reply came from.
+fn source_of_reply(host: Host) -> Text {
+  :ok(socket) = Udp.connect(host, 8090) else panic("there's no socket")
+  expect Udp.write(socket, "QUERY".pad_end(512)) is :sent
+  var reply = List<u8>()
+  :ok(_, source) = tasks.limit_waits(1s, () => Udp.receive(socket, edit reply, 512))
+    else panic("the query got no reply")
+  "{source.endpoint() else panic("a UDP sender has an address")}"
+}
+
+// A real client's connected socket drops a reply from any other address. A simulated one doesn't.
+test "on every IPv4 address, each reply comes from the address that was asked" {
+  scenarios.run(main, settings: ["--listen", "0.0.0.0:8090"], () => {
+    hosts: List<Host> = ["127.0.0.1", "192.0.2.7", "198.51.100.7"]
+    expect tasks.map(hosts, source_of_reply)
+      == ["127.0.0.1:8090", "192.0.2.7:8090", "198.51.100.7:8090"]
+  })
+}
+
+test "on every IPv6 and IPv4 address, each reply comes from the address that was asked" {
+  scenarios.run(main, settings: ["--listen", "[::]:8090"], () => {
+    hosts: List<Host> = ["::1", "2001:db8::7", "192.0.2.7"]
+    expect tasks.map(hosts, source_of_reply)
+      == ["[::1]:8090", "[2001:db8::7]:8090", "192.0.2.7:8090"]
+  })
+}
+
 test "a shutdown doesn't wait for an open train" {
   with_server(() => {
     send_train(new_sender(), 1, spaced(1ms, [0]))
