@@ -51,6 +51,12 @@ fn main() -> u8 {
     }
   }
 
+  // Without these, a datagram doesn't say when it arrived, or at which address.
+  claim before responder.serve(_) {
+    Datagrams.set_option(_, :timestamps, :on) returned :done
+      and Datagrams.set_option(_, :packet_info, :on) returned :done
+  }
+
   options = cli.read<Options>("dispersion") catch e { return cli.report(e) }
   _serving = serving.begin()
   socket = net.listen_udp(options.listen.host, options.listen.port) catch e {

@@ -79,6 +79,14 @@ fn answer_query(socket: net.Socket, client: net.Peer) {
 pub fn serve(socket: net.Socket) -> Bool {
   claim before answer_query(_, client) { receive_until_query returned :ok(client) }
 
+  // Whatever is sent goes back the way that a query came, or the client wouldn't take it.
+  claim never uses network except [Datagrams.receive, Datagrams.reply_from]
+  claim before Datagrams.reply_from(_, to, from, _) {
+    any Datagrams.receive(_, _, _) returned :ok(received) {
+      to == received.sender and from == received.sent_to
+    }
+  }
+
   tasks.workers<net.Peer>(
     limits: tasks.request_limits,
     () => receive_until_query(socket) catch _ { :done },  // The responder is stopping.
