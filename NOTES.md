@@ -41,6 +41,8 @@
   trains are accepted.
 - The figure doesn't age: it stays until more trains are accepted. The counts are since the start.
 - A query sees every probe that was read before it.
+- A reply comes from the address that its query was sent to. So a query to a broadcast address gets
+  none.
 - Log lines that nobody reads in time are dropped, and don't hold up probes.
 - SIGTERM or SIGINT drops the open trains and exits with 0. A bad option exits with 2, and a port
   that can't be used with 1.

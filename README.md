@@ -11,7 +11,7 @@ spread the responder estimates a capacity, and it reports the median to any clie
 
 | Option | Default | Meaning |
 |-|-|-|
-| `--listen HOST:PORT` | required | Where probes and queries arrive |
+| `--listen HOST:PORT` | required | Where probes and queries arrive. `0.0.0.0` is every IPv4 address, and `[::]` is IPv6 too |
 | `--min-trains N` | 5 | How many trains to accept before publishing a figure |
 | `--window N` | 1000 | How many of the latest accepted trains the median is of, from `--min-trains` to 100,000 |
 | `--gap-multiple N` | 3 | A gap beyond this many median gaps rejects its train. At least 1, with up to two decimals |
@@ -97,8 +97,8 @@ Proved, for every input:
   There's a figure exactly when `--min-trains` have been accepted.
 - **Nothing moves the figure** but the last probe of an accepted train. A rejected train, a timeout,
   a late probe and an unreadable datagram all leave it alone, and a query changes nothing.
-- **Sending.** Nothing is sent but replies, and only to an address that a query came from. The task
-  that answers a query sends one datagram at most.
+- **Sending.** Nothing is sent but replies. Each goes to a query's sender, from the address that the
+  query was sent to. The task that answers a query sends one datagram at most.
 
 Checked at run time: that a reply is at most 512 bytes, and so no larger than its query. A longer
 one wouldn't be sent. That the longest possible report fits is tested.

@@ -67,6 +67,10 @@ fn main() -> u8 {
     return io.report(1, "dispersion: this system can't timestamp datagrams")
   }
 
+  if not responder.enable_destinations(socket) {
+    return io.report(1, "dispersion: this system can't say where a datagram was sent")
+  }
+
   port = LocalPort.of_socket(socket) else panic("a listening socket has a port")
   Console.line("listening on {options.listen.line_with_port(port)}")
   was_told_to_stop =

@@ -15,6 +15,12 @@ pub fn enable_timestamps(socket: net.Socket) -> Bool {
   Datagrams.set_option(socket, :timestamps, :on) is :done
 }
 
+// Has the kernel say which of this machine's addresses each datagram was sent to. Returns false if
+// the system can't.
+pub fn enable_destinations(socket: net.Socket) -> Bool {
+  Datagrams.set_option(socket, :packet_info, :on) is :done
+}
+
 fn stamped_probe(header: ProbeHeader, received: sockets.Received) -> Probe {
   claim result.train.sender == received.sender.endpoint() and result.train.id == header.train_id
   claim result.arrival.sequence == header.sequence and result.arrival.count == header.count
@@ -35,9 +41,9 @@ fn stamped_probe(header: ProbeHeader, received: sockets.Received) -> Probe {
   }
 }
 
-// Submits probes until a query comes, and returns its sender. They're submitted one at a time,
-// because a task for each could reorder them.
-fn receive_until_query(socket: net.Socket) -> tasks.Next<net.Peer> {
+// Submits probes until a query comes, and returns it. They're submitted one at a time, because a
+// task for each could reorder them.
+fn receive_until_query(socket: net.Socket) -> tasks.Next<sockets.Received> {
   claim before Datagrams.receive(_, into, _) { into.is_empty() }
   claim after wire.parse(_) returned some(:probe(_)) { estimator.submit called }
   claim before estimator.submit(probe) {
@@ -46,10 +52,10 @@ fn receive_until_query(socket: net.Socket) -> tasks.Next<net.Peer> {
       and probe == stamped_probe(header, received)
   }
 
-  claim if succeeds and result is :ok(client) {
+  claim if succeeds and result is :ok(query) {
     last wire.parse returned some(:query)
       and last Datagrams.receive returned :ok(received)
-      and client == received.sender
+      and query == received
   }
 
   var bytes = List<u8>()
@@ -57,7 +63,7 @@ fn receive_until_query(socket: net.Socket) -> tasks.Next<net.Peer> {
     bytes.clear()
     :ok(received) = Datagrams.receive(socket, edit bytes, max_datagram_size) else return :done
     match wire.parse(bytes) {
-      some(:query) => return :ok(received.sender)
+      some(:query) => return :ok(received)
       some(:probe(header)) => estimator.submit(stamped_probe(header, received))
       none => estimator.count_unreadable()
     }
@@ -65,19 +71,23 @@ fn receive_until_query(socket: net.Socket) -> tasks.Next<net.Peer> {
 }
 
 // A client that gets no reply asks again, as it must when the network loses one.
-fn answer_query(socket: net.Socket, client: net.Peer) {
-  claim never uses network except [Udp.reply]
-  claim Udp.reply.calls.size <= 1
-  claim before Udp.reply(_, to, bytes) { to == client and bytes.size <= 512 }
+fn answer_query(socket: net.Socket, query: sockets.Received) {
+  claim never uses network except [Datagrams.reply_from]
+  claim Datagrams.reply_from.calls.size <= 1
+  claim before Datagrams.reply_from(_, to, from, bytes) {
+    to == query.sender and from == query.sent_to and bytes.size <= 512
+  }
 
   report = estimator.query() catch _ { return }  // The responder is stopping.
-  _ = Udp.reply(socket, client, wire.encode_report(report))
+
+  // Udp.reply would let the system pick the source, since the query came by Datagrams.receive.
+  _ = Datagrams.reply_from(socket, query.sender, query.sent_to, wire.encode_report(report))
 }
 
 // Each query has a task of its own, so a reply that has to wait doesn't hold up the datagrams
 // behind it. Returns true if it was canceled, and false if the socket failed.
 pub fn serve(socket: net.Socket) -> Bool {
-  claim before answer_query(_, client) { receive_until_query returned :ok(client) }
+  claim before answer_query(_, query) { receive_until_query returned :ok(query) }
 
   // Whatever is sent goes back the way that a query came, or the client wouldn't take it.
   claim never uses network except [Datagrams.receive, Datagrams.reply_from]
@@ -87,10 +97,10 @@ pub fn serve(socket: net.Socket) -> Bool {
     }
   }
 
-  tasks.workers<net.Peer>(
+  tasks.workers<sockets.Received>(
     limits: tasks.request_limits,
     () => receive_until_query(socket) catch _ { :done },  // The responder is stopping.
-    client => answer_query(socket, client),
+    query => answer_query(socket, query),
   )
   tasks.is_canceled()
 }
