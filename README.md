@@ -109,6 +109,7 @@ only tested:
   answer, and that queries racing with arrivals see a state that some order explains.
 - That a judged train is remembered for the whole minute, unless 65,536 more are judged. So a
   straggler not counting as a second train is only tested, as is the table's size of 4,096.
+- That the bytes that are parsed are the whole of the datagram that came.
 - That the estimator wakes at a deadline, and that the timestamps are the kernel's.
 - Reading the options and their defaults, the reply's JSON, the log, and shutting down.
 

@@ -31,11 +31,20 @@ pub type Request = probe(Probe) | unreadable | query
 pub shared port Inbox = mailbox.Mailbox<Request, Report?>
 
 // These three return once the estimator has dealt with the call, and fail if it has stopped.
-pub fn submit(probe: Probe) { _ = mailbox.call(Inbox, :probe(probe)) }
+pub fn submit(probe: Probe) {
+  claim mailbox.call<Request, Report?>.calls.size == 1
+  claim before mailbox.call<Request, Report?>(_, request, _) { request == :probe(probe) }
+
+  _ = mailbox.call(Inbox, :probe(probe))
+}
 
 pub fn count_unreadable() { _ = mailbox.call(Inbox, :unreadable) }
 
 pub fn query() -> Report {
+  claim if succeeds {
+    last mailbox.call<Request, Report?> returned some(report) and identical(result, report)
+  }
+
   mailbox.call(Inbox, :query, is_read_only: true) else panic("a query gets a report")
 }
 
@@ -45,6 +54,11 @@ pub fn run(settings: Settings) {
   claim before State.expire(state, _) { state.follows(settings) }
   claim before State.handle(state, _, _) { state.follows(settings) }
   claim never uses Results.record except [State.expire, State.handle]
+
+  // The state never starts over, and the time that it's told is the clock's.
+  claim Trains.new.calls.size == 1 and Results.new.calls.size == 1
+  claim before State.expire(_, now) { last Clock.monotonic returned time and now == time }
+  claim before State.handle(_, _, now) { last Clock.monotonic returned time and now == time }
 
   // No request is dropped or made up, and the reply is the one that handling it gave.
   claim after mailbox.receive<Request, Report?>(_) returned some((_, received)) {

@@ -44,7 +44,9 @@ fn stamped_probe(header: ProbeHeader, received: sockets.Received) -> Probe {
 // Submits probes until a query comes, and returns it. They're submitted one at a time, because a
 // task for each could reorder them.
 fn receive_until_query(socket: net.Socket) -> tasks.Next<sockets.Received> {
-  claim before Datagrams.receive(_, into, _) { into.is_empty() }
+  // No datagram is too long to be read, since UDP carries 65,527 bytes at most.
+  claim before Datagrams.receive(_, into, limit) { into.is_empty() and limit >= 65_527 }
+
   claim after wire.parse(_) returned some(:probe(_)) { estimator.submit called }
   claim before estimator.submit(probe) {
     last wire.parse returned some(:probe(header))
@@ -76,6 +78,15 @@ fn answer_query(socket: net.Socket, query: sockets.Received) {
   claim Datagrams.reply_from.calls.size <= 1
   claim before Datagrams.reply_from(_, to, from, bytes) {
     to == query.sender and from == query.sent_to and bytes.size <= 512
+  }
+
+  // What's sent is the estimator's report.
+  claim before wire.encode_report(report) {
+    last estimator.query returned answer and identical(report, answer)
+  }
+
+  claim before Datagrams.reply_from(_, _, _, bytes) {
+    last wire.encode_report returned reply and bytes == reply.bytes
   }
 
   report = estimator.query() catch _ { return }  // The responder is stopping.
