@@ -14,6 +14,13 @@
 - **What's the estimate's unit?** The spec's formula gives bits per nanosecond, which as a whole
   number is 0 below 1 Gbit/s. It's reported in bits per second, rounded down.
 - **What of a spread over a second?** The spec doesn't reject it, so it's estimated like any other.
+- **Are microseconds fine enough?** The spec's spread is in nanoseconds, but Stet's timestamps are
+  in microseconds. Here a train is accepted however short its spread, so it can give a figure that's
+  far off (README.md has examples). Rejecting short spreads as `untimed` would give no figure
+  instead.
+- **Should the first moments after a start be ignored?** Linux turns timestamps on in the
+  background, and until then stamps a datagram when it's read. Here a train that comes then counts,
+  though its estimate can be double the truth. The median hides it, unless `--min-trains` is 1.
 
 ## Rules that must always hold
 1. A train with a reordered or missing probe, or with a gap beyond the configured multiple of its
@@ -33,8 +40,11 @@
   crowded out isn't looked at further.
 - A judged train's id is remembered for a minute, or until 65,536 more trains have been judged.
   After that, a probe with that id begins a new train.
-- A gap of exactly the multiple is allowed. Short gaps never reject a train, and a train of two
-  probes has only one gap, so it's never an outlier.
+- A gap of exactly the multiple is allowed. A short gap isn't an outlier, so it raises the estimate.
+  But if half of the gaps are short they're the median, and the others can then be outliers. In a
+  train of three probes, one short gap does that.
+- A train of two probes has only one gap, so it's never an outlier, even if the clock jumps forward
+  during it.
 - The timeout runs on when probes are read, so a train that the responder is too stalled to read in
   time is `lost`. So is one whose probes overflow the socket's buffer.
 - A flood of trains can get good ones lost or crowded out, though it adds no estimate unless its own

@@ -39,8 +39,13 @@ Each train's estimate or rejection, and each published figure, is logged to stan
 is saved. Anyone who can reach the port can send trains and so move the figure, so put it behind a
 firewall that admits only your senders and clients.
 
-Arrivals are stamped by the kernel, to the microsecond. With 1,500-byte probes that's good for a few
-Gbit/s. Near 10 Gbit/s the gaps are a microsecond or less, and trains start to look like outliers.
+Arrivals are stamped by the kernel, to the microsecond, so make a train long enough to take 100
+microseconds or more. At 10 Gbit/s that's 85 probes of 1,500 bytes. A shorter one gives a coarser
+figure with no warning: pairs of such probes read 6 Gbit/s on a 5 Gbit/s link, and 12 Gbit/s on any
+from 10 up. Once the gaps are under half a microsecond, longer trains are rejected as outliers.
+
+A long, fast train can overflow the socket's buffer, and then counts as `lost`. The responder asks
+for 1 MiB, which Linux only grants up to `net.core.rmem_max`.
 
 ## Protocol
 
