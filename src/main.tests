@@ -36,6 +36,13 @@ fn send_train(sender: net.Socket, id: u64, probes: [(u16, Duration)], size: Size
   }
 }
 
+// Sends a train of two probes.
+fn send_pair(sender: net.Socket, id: u64, spread: Duration, size: Size = 1500) {
+  expect Udp.write(sender, probe_datagram(id, 0, 2, size)) is :sent
+  _ = tasks.sleep(spread)
+  expect Udp.write(sender, probe_datagram(id, 1, 2, size)) is :sent
+}
+
 fn spaced(gap: Duration, sequences: [u16] = [0, 1, 2, 3]) -> List<(u16, Duration)> {
   sequences.map(sequence => (sequence, gap))
 }
@@ -178,6 +185,50 @@ test "by default a gap may be three median gaps, and a train has five seconds" {
     report = query()
     expect report.accepted == 2 and report.ignored_datagrams == 1
     expect report.rejected.get("outlier_gap") == 1 and report.rejected.get("lost") == 1
+  })
+}
+
+test "a copy of an accepted train that comes within a long timeout is ignored" {
+  with_server("--min-trains 1 --train-timeout 2m", () => {
+    sender = new_sender()
+    send_pair(sender, 1, spread: 10ms, size: 1000)
+    wait(62s)
+    send_pair(sender, 1, spread: 100ms, size: 1000)
+    report = query()
+    expect report.capacity_bps == 800_000 and report.accepted == 1
+    expect report.open == 0 and report.ignored_datagrams == 2
+  })
+}
+
+// Sends one probe of train 1 at a given time, and returns the report that follows it.
+fn report_after_probe(sender: net.Socket, sequence: u16, at: MonotonicTime) -> Report {
+  wait(at - Clock.monotonic())
+  expect Udp.write(sender, probe_datagram(1, sequence, 2)) is :sent
+  query()
+}
+
+test "a rejected train is remembered for a long timeout, and no longer" {
+  with_server("--train-timeout 2m", () => {
+    sender = new_sender()
+    expect Udp.write(sender, probe_datagram(1, 1, 2)) is :sent
+    judged = Clock.monotonic()
+    expect report_after_probe(sender, 0, at: judged).rejected.get("reordered") == 1
+    within = report_after_probe(sender, 0, at: judged + 119s)
+    expect within.open == 0 and within.ignored_datagrams == 1
+    beyond = report_after_probe(sender, 0, at: judged + 121s)
+    expect beyond.open == 1 and beyond.ignored_datagrams == 1
+  })
+}
+
+test "by default a train is remembered for a minute" {
+  with_server(() => {
+    sender = new_sender()
+    send_pair(sender, 1, spread: 10ms)
+    judged = Clock.monotonic()
+    within = report_after_probe(sender, 0, at: judged + 59s)
+    expect within.accepted == 1 and within.open == 0 and within.ignored_datagrams == 1
+    beyond = report_after_probe(sender, 0, at: judged + 61s)
+    expect beyond.open == 1 and beyond.ignored_datagrams == 1
   })
 }
 
