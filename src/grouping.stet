@@ -72,13 +72,14 @@ pub spec fn Trains.remembers(self, key: TrainKey, time: MonotonicTime) -> Bool {
   lru.live_value_of(@judged, key, time) is not none
 }
 
-// The train that ended is now remembered for a minute, and no other is remembered for longer than
-// it was. Lru's claims don't say which train it forgets when it's full, so that's left to tests.
+// The train that ended is now remembered until both a minute and the timeout have passed, and no
+// other is remembered for longer than it was. Lru's claims don't say which train it forgets when
+// it's full, so that's left to tests.
 spec fn Trains.has_noted(self, ended: TrainKey, now: MonotonicTime, before: Trains) -> Bool {
   every key: TrainKey {
     every time: MonotonicTime {
       if key == ended {
-        @remembers(key, time) == (time < now + 1m)
+        @remembers(key, time) == (time < now + 1m or time < now + @timeout)
       } else {
         before.remembers(key, time) or not @remembers(key, time)
       }

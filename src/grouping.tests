@@ -83,9 +83,10 @@ fn add_whole(edit trains: Trains, id: Int, now: MonotonicTime) {
 
 test "a judged train is remembered until 65,536 more have been judged" {
   set_time_limit(120s)
-  var trains = new_trains()
-  now = Clock.monotonic()
+  (timeout, pause) = each((5s, 0s), (1h, 59m))
+  var trains = Trains.new(gap_multiple: 3, timeout), now = Clock.monotonic()
   for id in 0..=65_535 { add_whole(edit trains, id, now) }
+  now += pause
 
   // This copy doesn't renew the train's place, or it wouldn't be the next to be forgotten.
   expect trains.add(probe(key(0), 1, 2), now) == :late
@@ -114,11 +115,32 @@ test "each train is judged once, however its probes come" (steps: Steps) {
   expect trains.open_count() == 0
 }
 
+type Timeout = Duration where 0s < it <= 24h * 365
+
+test "no train is counted again within its timeout, whatever the timeout" (timeout: Timeout) {
+  var trains = Trains.new(gap_multiple: 3, timeout), now = Clock.monotonic()
+  var counted_at = Map<TrainKey, MonotonicTime>()
+  for _ in 0..100 {
+    now += sim.one_of([0s, timeout / 7, timeout / 2, timeout - 1us])
+    var judgments = List<Judgment>()
+    while trains.expire_one(now) is some(judgment) { judgments.push(judgment) }
+    if trains.add(probe(key(Sim.below(3)), u16(Sim.below(2)), 2), now) is :ended(judgment) {
+      judgments.push(judgment)
+    }
+
+    for judgment in judgments {
+      if counted_at.get(judgment.train) is some(earlier) { expect now - earlier >= timeout }
+      counted_at[judgment.train] = now
+    }
+  }
+}
+
 // A slow version of the rules in NOTES.md.
 data ModelTrain { key: TrainKey, began: MonotonicTime, arrivals: List<Arrival> }
 
 data Model {
   limits: Limits,
+  timeout: Duration,
   open: List<ModelTrain> = [],  // In the order that they began.
   judged: List<(TrainKey, MonotonicTime)> = [],
 }
@@ -130,7 +152,7 @@ fn Model.end(edit self, at: Int, now: MonotonicTime) -> Judgment {
 }
 
 fn Model.expire_one(edit self, now: MonotonicTime) -> Judgment? {
-  @end(try @open.find_where(each => now - each.began >= 5s), now)
+  @end(try @open.find_where(each => now - each.began >= @timeout), now)
 }
 
 fn Model.add(edit self, probe: Probe, now: MonotonicTime) -> Outcome {
@@ -141,7 +163,10 @@ fn Model.add(edit self, probe: Probe, now: MonotonicTime) -> Outcome {
   }
 
   latest = @judged.last_items(@limits.remembered)
-  if latest.any(((train, time)) => train == probe.train and now - time < 1m) { return :late }
+  if latest.any(((train, time)) => train == probe.train and now - time < max(1m, @timeout)) {
+    return :late
+  }
+
   @open.push(ModelTrain { key: probe.train, began: now, arrivals: [probe.arrival] })
   if @open.size <= @limits.open { return :waiting }
   ended(@end(0, now).train, :rejected(:crowded_out))
@@ -172,11 +197,12 @@ test "grouping agrees with a plain list, through full tables and long pauses" (
   remembered: SmallLimit,
 ) {
   limits = Limits { open, remembered }
-  var trains = Trains.new(gap_multiple: 1.5, timeout: 5s, limits), model = Model { limits }
+  timeout = each(5s, 1m, 2m)
+  var trains = Trains.new(gap_multiple: 1.5, timeout, limits), model = Model { limits, timeout }
   var now = Clock.monotonic()
   for step in 0..200 {
     if Sim.below(8) == 0 {
-      now += sim.one_of([1us, 1s, 4s, 5s - 1us, 5s, 55s, 1m - 1us, 1m])
+      now += sim.one_of([1us, 1s, 4s, timeout - 1us, timeout, 55s, 1m - 1us, 1m])
     }
 
     while model.expire_one(now) is some(judgment) { expect trains.expire_one(now) == judgment }
@@ -184,6 +210,6 @@ test "grouping agrees with a plain list, through full tables and long pauses" (
     next = model.draw_probe(time: 12_000 * step)
     expect trains.add(next, now) == model.add(next, now)
     expect trains.open_count() == model.open.size
-    expect trains.next_deadline() == model.open.first().map(oldest => oldest.began + 5s)
+    expect trains.next_deadline() == model.open.first().map(oldest => oldest.began + timeout)
   }
 }
