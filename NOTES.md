@@ -29,7 +29,8 @@
    and working it out never overflows.
 3. The figure is the median of the accepted trains, and a rejected train never changes it.
 4. There's no figure until the configured minimum number of trains has been accepted.
-5. Each train is counted once, as accepted or under one reason for rejection.
+5. Each train is counted once, as accepted or under one reason for rejection. None is counted a
+   second time before its timeout has passed, unless 65,536 others have been judged since it was.
 6. A query sees a state that some order of the arrivals explains.
 7. Nobody can use the responder to flood someone else: no reply is larger than its query.
 
@@ -38,8 +39,6 @@
   that comes after that is ignored, and doesn't take back the estimate.
 - A train that has several faults is counted under the first in README.md's table. One that's
   crowded out isn't looked at further.
-- A judged train's id is remembered for a minute, or until 65,536 more trains have been judged.
-  After that, a probe with that id begins a new train.
 - A gap of exactly the multiple is allowed. A short gap isn't an outlier, so it raises the estimate.
   But if half of the gaps are short they're the median, and the others can then be outliers. In a
   train of three probes, one short gap does that.

@@ -68,6 +68,10 @@ a reply larger than itself. The reply is one line of JSON:
 counts the trains that are still arriving. `ignored_datagrams` counts those that were neither a probe
 nor a query, and probes of a train that had already been judged.
 
+From when it's judged, whether accepted or rejected, a train is remembered for a minute or for
+`--train-timeout`, whichever is longer. Only the latest 65,536 judged trains are remembered. Once a
+train is forgotten, a probe with its id begins a new one.
+
 | Rejected as | Because |
 |-|-|
 | `mismatched` | Its probes differ in size, or in the count that they give |
@@ -97,7 +101,8 @@ Proved, for every input:
   to a bit per second. The arithmetic can't overflow for any spread.
 - **Counting.** The trains that have begun are always as many as the open, the accepted and the
   rejected together, and each rejection adds one to its own reason alone. A probe is ignored exactly
-  when its train isn't open and is remembered as judged, which lasts a minute at most.
+  when its train isn't open and is remembered as judged. However a train ends, it's then put down to
+  be remembered for the longer of a minute and `--train-timeout`, and that time is never extended.
 - **The figure** is the median of the latest `--window` accepted estimates, and is one of them.
   There's a figure exactly when `--min-trains` have been accepted.
 - **Nothing moves the figure** but the last probe of an accepted train. A rejected train, a timeout,
@@ -112,7 +117,7 @@ The proofs stop at the socket, the clocks, the mailbox, the pool of tasks and th
 only tested:
 - That the mailbox delivers each probe once and in order, that each query gets one task and its own
   answer, and that queries racing with arrivals see a state that some order explains.
-- That a judged train is remembered for the whole minute, unless 65,536 more are judged. So a
+- That a judged train isn't forgotten early to make room, unless 65,536 more are judged. So a
   straggler not counting as a second train is only tested, as is the table's size of 4,096.
 - That the bytes that are parsed are the whole of the datagram that came.
 - That the estimator wakes at a deadline, and that the timestamps are the kernel's.

@@ -5,7 +5,8 @@ import sorted { SortedMap }
 import ./train { Arrival, GapMultiple, Verdict }
 
 // A judged train is remembered, so that a straggler or a copy doesn't count as another train.
-const remembered_for = 1m
+// That lasts this long, or for the timeout if that's longer.
+const min_remembered_for = 1m
 
 // How many trains can be open, and how many judged ones are remembered. Only tests change them.
 pub data Limits { open: Int = 4096, remembered: Int = 65_536 } where open >= 1, remembered >= 1
@@ -234,6 +235,6 @@ fn Trains.close(edit self, key: TrainKey, now: MonotonicTime) -> List<Arrival> {
 
   open = @open.swap_remove(key) else panic("only an open train is closed")
   _ = @by_age.remove((open.deadline, open.serial))
-  _ = @judged.put(key, (), weight: 0, expires: now + remembered_for)
+  _ = @judged.put(key, (), weight: 0, expires: now + max(min_remembered_for, @timeout))
   open.arrivals
 }
