@@ -1,26 +1,7 @@
 # Notes
 
 ## Open questions about the spec
-- **Do a packet's bits include its headers?** Here they don't: a probe's size is its UDP payload,
-  which is all that the responder sees. With 1,472-byte probes over IPv4, the figure is 1.9% below
-  the link's capacity at the IP layer.
-- **What's the median of an even number of values?** Here it's the lower of the middle two, for
-  gaps and for estimates. So the figure is always one that was measured, and a long gap can't hide
-  by raising the median that it's compared with.
-- **Is there one figure, or one for each sender?** The spec has two sites, so there's one. Trains
-  from every sender count toward it, and nothing checks who a sender is.
-- **Does an old train count forever?** Here the median is of the latest accepted trains, so that
-  memory is bounded and the figure follows a change of route.
-- **What's the estimate's unit?** The spec's formula gives bits per nanosecond, which as a whole
-  number is 0 below 1 Gbit/s. It's reported in bits per second, rounded down.
-- **What of a spread over a second?** The spec doesn't reject it, so it's estimated like any other.
-- **Are microseconds fine enough?** The spec's spread is in nanoseconds, but Stet's timestamps are
-  in microseconds. Here a train is accepted however short its spread, so it can give a figure that's
-  far off (README.md has examples). Rejecting short spreads as `untimed` would give no figure
-  instead.
-- **Should the first moments after a start be ignored?** Linux turns timestamps on in the
-  background, and until then stamps a datagram when it's read. Here a train that comes then counts,
-  though its estimate can be double the truth. The median hides it, unless `--min-trains` is 1.
+None.
 
 ## Rules that must always hold
 1. A train with a reordered or missing probe, or with a gap beyond the configured multiple of its
@@ -33,8 +14,23 @@
    second time before its timeout has passed, unless 65,536 others have been judged since it was.
 6. A query sees a state that some order of the arrivals explains.
 7. Nobody can use the responder to flood someone else: no reply is larger than its query.
+8. `coarse` is exactly the number of coarse trains among those that the median is taken from. An
+   accepted train is coarse when its spread is under 100 microseconds.
 
 ## Other rules
+- The median of an even number of values is the lower middle one, for gaps and for estimates. So the
+  figure is always one that was measured, and a long gap can't hide by raising the median.
+- Estimates are in bits per second, rounded down. A spread over a second is estimated like any
+  other.
+- The figure is the median of the latest `--window` accepted trains.
+- A coarse train isn't rejected, since on a fast link only the delayed trains would be left. Its
+  estimate counts like any other.
+- A probe's size is its UDP payload, without headers. With 1,472-byte probes over IPv4, the figure
+  is 1.9% below the link's capacity at the IP layer.
+- All senders share one figure, and nothing checks who a sender is.
+- There's no warm-up after a start. Linux turns timestamps on in the background, and until then
+  stamps a datagram when it's read. A train that comes then counts, though its estimate can be
+  double the truth.
 - A train is judged as soon as it has as many arrivals as its first one promised. A copy of a probe
   that comes after that is ignored, and doesn't take back the estimate.
 - A train that has several faults is counted under the first in README.md's table. One that's
@@ -42,8 +38,8 @@
 - A gap of exactly the multiple is allowed. A short gap isn't an outlier, so it raises the estimate.
   But if half of the gaps are short they're the median, and the others can then be outliers. In a
   train of three probes, one short gap does that.
-- A train of two probes has only one gap, so it's never an outlier, even if the clock jumps forward
-  during it.
+- A train of two probes is allowed. It has only one gap, so it's never an outlier, even if the clock
+  jumps forward during it.
 - The timeout runs on when probes are read, so a train that the responder is too stalled to read in
   time is `lost`. So is one whose probes overflow the socket's buffer.
 - A flood of trains can get good ones lost or crowded out, though it adds no estimate unless its own
@@ -52,6 +48,7 @@
 - A query sees every probe that was read before it.
 - A reply comes from the address that its query was sent to. So a query to a broadcast address gets
   none.
-- Log lines that nobody reads in time are dropped, and don't hold up probes.
+- Log lines that nobody reads in time are dropped, and don't hold up probes. They can hold up
+  the exit, by about five seconds.
 - SIGTERM or SIGINT drops the open trains and exits with 0. A bad option exits with 2, and a port
   that can't be used with 1.
