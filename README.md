@@ -35,9 +35,10 @@ print(s.recv(512).decode(), end="")
 END
 ```
 
-Each train's estimate or rejection, and each published figure, is logged to standard error. Nothing
-is saved. Anyone who can reach the port can send trains and so move the figure, so put it behind a
-firewall that admits only your senders and clients.
+Each train's estimate or rejection, and each published figure, is logged to standard error. An
+accepted train's line also has `spread_ns`, the nanoseconds from its first arrival to its last.
+Nothing is saved. Anyone who can reach the port can send trains and so move the figure, so put it
+behind a firewall that admits only your senders and clients.
 
 Arrivals are stamped by the kernel, to the microsecond, so make a train long enough to take 100
 microseconds or more. At 10 Gbit/s that's 85 probes of 1,500 bytes. A shorter one gives a coarser

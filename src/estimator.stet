@@ -165,11 +165,12 @@ fn record(edit results: Results, judgment: Judgment) {
       ("train", "{id}"),
       ("reason", "{reason.name}"),
     ])
-    :accepted(estimate) => {
+    :accepted(measurement) => {
       logging.info("train accepted", [
         ("sender", "{sender}"),
         ("train", "{id}"),
-        ("estimate_bps", "{estimate}"),
+        ("estimate_bps", "{measurement.estimate}"),
+        ("spread_ns", "{measurement.spread_ns}"),
       ])
       if results.figure() is some(figure) {
         logging.info("estimate published", [

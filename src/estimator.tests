@@ -25,9 +25,9 @@ test "each verdict and each published estimate is logged, even a loss that nothi
   })
 
   expect Log.lines == [
-    `info: train accepted sender="192.0.2.1:4000" train=1 estimate_bps=1000000000`,
+    `info: train accepted sender="192.0.2.1:4000" train=1 estimate_bps=1000000000 spread_ns=24000`,
     `info: train rejected sender="192.0.2.1:4000" train=2 reason="reordered"`,
-    `info: train accepted sender="192.0.2.1:4000" train=3 estimate_bps=500000000`,
+    `info: train accepted sender="192.0.2.1:4000" train=3 estimate_bps=500000000 spread_ns=48000`,
     `info: estimate published capacity_bps=500000000 accepted=2`,
     `info: train rejected sender="192.0.2.1:4000" train=4 reason="lost"`,
   ]

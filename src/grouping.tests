@@ -1,7 +1,7 @@
 import sim
-import ./helpers { key, probe }
+import ./helpers { accepted, key, probe }
 
-const gigabit: Verdict = :accepted(1_000_000_000)
+const gigabit = accepted(1_000_000_000, spread_ns: 12_000)
 
 fn new_trains() -> Trains { Trains.new(gap_multiple: 3, timeout: 5s) }
 

@@ -1,6 +1,6 @@
 import addr
 import ./grouping { Probe, TrainKey }
-import ./train { Arrival, ProbeCount }
+import ./train { Arrival, BitsPerSecond, Measurement, ProbeCount, Verdict }
 
 pub fn key(id: Int, from: Str = "192.0.2.1:4000") -> TrainKey {
   sender = addr.Endpoint.read(from) else panic("that's an address")
@@ -10,6 +10,10 @@ pub fn key(id: Int, from: Str = "192.0.2.1:4000") -> TrainKey {
 // A 1,500-byte probe. The default gap makes a train of them measure 1 Gbit/s.
 pub fn probe(train: TrainKey, sequence: u16, count: ProbeCount, gap_ns: Int = 12_000) -> Probe {
   Probe { train, arrival: Arrival { sequence, count, size: 1500, time: gap_ns * sequence } }
+}
+
+pub fn accepted(estimate: BitsPerSecond, spread_ns: Int = 1_000_000) -> Verdict {
+  :accepted(Measurement { estimate, spread_ns })
 }
 
 pub fn probe_datagram(id: u64, sequence: u16, count: u16, size: Size = 1500) -> List<u8> {

@@ -1,6 +1,6 @@
 // What the judged trains add up to: the counts, and the figure that's published.
 import ./median
-import ./train { BitsPerSecond, Reason, Verdict }
+import ./train { BitsPerSecond, Measurement, Reason, Verdict }
 
 pub type TrainCount = Int where 1 <= it <= 100_000
 
@@ -49,7 +49,7 @@ pub spec fn Results.has_same_estimates(self, before: Results) -> Bool {
 pub spec fn Results.has_recorded(self, verdict: Verdict, before: Results) -> Bool {
   estimates_are_right = match verdict {
     :rejected(_) => @has_same_estimates(before)
-    :accepted(estimate) => @accepted == before.accepted + 1
+    :accepted(Measurement { estimate, .. }) => @accepted == before.accepted + 1
       and @latest
         == (if before.accepted < before.window { before.latest } else { before.latest[1..] })
           + [estimate]
@@ -67,7 +67,7 @@ pub fn Results.record(edit self, verdict: Verdict) {
 
   match verdict {
     :rejected(reason) => @rejected.get_or_insert(reason, 0) += 1
-    :accepted(estimate) => {
+    :accepted(Measurement { estimate, .. }) => {
       if @latest.size == @window { remove_sorted(edit @ascending, @latest.remove(0)) }
       @latest.push(estimate)
       insert_sorted(edit @ascending, estimate)

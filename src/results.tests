@@ -1,3 +1,5 @@
+import ./helpers { accepted }
+
 fn figures(take results: Results, verdicts: [Verdict]) -> List<BitsPerSecond?> {
   var seen = List<BitsPerSecond?>()
   for verdict in verdicts {
@@ -10,30 +12,30 @@ fn figures(take results: Results, verdicts: [Verdict]) -> List<BitsPerSecond?> {
 
 test "rejected trains don't count toward the minimum, or move the figure" {
   expect figures(Results.new(min_trains: 2, window: 10), [
-    :accepted(50),
+    accepted(50),
     :rejected(:lost),
-    :accepted(70),
+    accepted(70),
     :rejected(:reordered),
-    :accepted(60),
+    accepted(60),
   ]) == [none, none, 50, 50, 60]
 }
 
 test "one wild estimate doesn't move the figure" {
   expect figures(Results.new(min_trains: 3, window: 10), [
-    :accepted(100),
-    :accepted(100),
-    :accepted(9_000_000),
-    :accepted(1),
+    accepted(100),
+    accepted(100),
+    accepted(9_000_000),
+    accepted(1),
   ]) == [none, none, 100, 100]
 }
 
 test "the figure follows a path that has changed" {
   expect figures(Results.new(min_trains: 1, window: 3), [
-    :accepted(10),
-    :accepted(10),
-    :accepted(10),
-    :accepted(90),
-    :accepted(90),
+    accepted(10),
+    accepted(10),
+    accepted(10),
+    accepted(90),
+    accepted(90),
   ]) == [10, 10, 10, 10, 90]
 }
 
@@ -47,7 +49,7 @@ test "the results agree with a plain list" (
   var results = Results.new(min_trains, window), estimates = List<Int>()
   for verdict in verdicts {
     results.record(verdict)
-    if verdict is :accepted(estimate) { estimates.push(estimate) }
+    if verdict is :accepted(measurement) { estimates.push(measurement.estimate) }
     if estimates.size < min_trains {
       expect results.figure() is none
     } else {

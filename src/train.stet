@@ -24,7 +24,10 @@ pub type Reason =
   | outlier_gap  // A gap is beyond the multiple of its median gap.
   | crowded_out  // It was the oldest open train when there was no room for another.
 
-pub type Verdict = accepted(BitsPerSecond) | rejected(Reason)
+// What an accepted train gave. Its spread is the time from its first arrival to its last.
+pub data Measurement { estimate: BitsPerSecond, spread_ns: Int }
+
+pub type Verdict = accepted(Measurement) | rejected(Reason)
 
 // Every probe came once and in order, and they're all alike.
 spec fn is_intact(arrivals: [Arrival]) -> Bool {
@@ -112,8 +115,9 @@ pub fn judge(arrivals: [Arrival], multiple: GapMultiple) -> Verdict {
       and spread > 0
       and gaps_between(arrivals).all(gap => gap >= 0)
       and not has_outlier(gaps_between(arrivals), multiple))
-  claim if result is :accepted(rate) {
-    is_rate(rate, 8 * arrivals[0].size * (arrivals.size - 1), spread)
+  claim if result is :accepted(measurement) {
+    measurement.spread_ns == spread
+      and is_rate(measurement.estimate, 8 * arrivals[0].size * (arrivals.size - 1), spread)
   }
 
   claim if result is :rejected(reason) {
@@ -130,5 +134,5 @@ pub fn judge(arrivals: [Arrival], multiple: GapMultiple) -> Verdict {
   gaps = gaps_between(arrivals)
   if spread_ns <= 0 or gaps.any(gap => gap < 0) { return :rejected(:untimed) }
   if has_outlier(gaps, multiple) { return :rejected(:outlier_gap) }
-  :accepted(estimate(first.size, first.count, spread_ns))
+  :accepted(Measurement { estimate: estimate(first.size, first.count, spread_ns), spread_ns })
 }

@@ -1,3 +1,5 @@
+import ./helpers { accepted }
+
 // A whole train of 1,500-byte probes that came in order, with these gaps in nanoseconds.
 fn with_gaps(gaps: [Int]) -> List<Arrival> {
   List.filled_by(gaps.size + 1, at => Arrival {
@@ -27,7 +29,7 @@ test estimate {
 }
 
 test "only a train whose probes all came once and in order is accepted" {
-  expect judge(with_sequences([0, 1, 2, 3]), 3) == :accepted(1_000_000_000)
+  expect judge(with_sequences([0, 1, 2, 3]), 3) == accepted(1_000_000_000, spread_ns: 36_000)
   expect judge(with_sequences([0, 2, 1, 3]), 3) == :rejected(:reordered)
   expect judge(with_sequences([3, 2, 1, 0]), 3) == :rejected(:reordered)
   expect judge(with_sequences([0, 1, 1, 2]), 3) == :rejected(:duplicated)
@@ -68,14 +70,14 @@ test "a train with any mix of faults is counted under the first in README.md's t
   expected: Verdict = if faults.first() is some(reason) {
     :rejected(reason)
   } else {
-    :accepted(12_000_000_000)
+    accepted(12_000_000_000, spread_ns: 11_000)
   }
 
   expect judge(with_faults(faults), 3) == expected
 }
 
 test "a gap may reach the multiple of the median gap, but not pass it" {
-  expect judge(with_gaps([1000, 2500, 1000]), 2.5) == :accepted(8_000_000_000)
+  expect judge(with_gaps([1000, 2500, 1000]), 2.5) == accepted(8_000_000_000, spread_ns: 4500)
   expect judge(with_gaps([1000, 2501, 1000]), 2.5) == :rejected(:outlier_gap)
   expect judge(with_gaps([1000, 1, 1000]), 1) is :accepted(_)
 }
@@ -92,10 +94,15 @@ test "a clock that stands still or steps gives no estimate" {
 }
 
 test "a spread of over a second is estimated too" {
-  expect judge(with_gaps([2_000_000_000]), 3) == :accepted(6000)
+  expect judge(with_gaps([2_000_000_000]), 3) == accepted(6000, spread_ns: 2_000_000_000)
 }
 
 test "an even train measures the link that spaced it" (gap: u32, count: ProbeCount) {
   verdict = judge(with_gaps(List.filled(count - 1, Int(gap))), 1)
-  expect verdict == if gap == 0 { :rejected(:untimed) } else { :accepted(12_000_000_000_000 / gap) }
+  expect verdict
+    == if gap == 0 {
+      :rejected(:untimed)
+    } else {
+      accepted(12_000_000_000_000 / gap, spread_ns: Int(gap) * (count - 1))
+    }
 }
