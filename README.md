@@ -40,10 +40,14 @@ accepted train's line also has `spread_ns`, the nanoseconds from its first arriv
 Nothing is saved. Anyone who can reach the port can send trains and so move the figure, so put it
 behind a firewall that admits only your senders and clients.
 
-Arrivals are stamped by the kernel, to the microsecond, so make a train long enough to take 100
-microseconds or more. At 10 Gbit/s that's 85 probes of 1,500 bytes. A shorter one gives a coarser
-figure with no warning: pairs of such probes read 6 Gbit/s on a 5 Gbit/s link, and 12 Gbit/s on any
-from 10 up. Once the gaps are under half a microsecond, longer trains are rejected as outliers.
+Arrivals are stamped by the kernel, to the microsecond. So an accepted train whose spread is under
+100 microseconds is *coarse*: it counts toward the figure, but its estimate can be far off. Pairs of
+1,500-byte probes read 6 Gbit/s on a 5 Gbit/s link, and 12 Gbit/s on any from 10 up.
+
+**If the reply's `coarse` isn't 0, send longer trains,** with more probes or larger ones, so that
+each takes 100 microseconds or more. At 10 Gbit/s that's 85 probes of 1,500 bytes. `coarse` is back
+at 0 once `--window` such trains in a row have been accepted, or after a restart. Once the gaps are
+under half a microsecond, longer trains are rejected as outliers, so only larger probes help.
 
 A long, fast train can overflow the socket's buffer, and then counts as `lost`. The responder asks
 for 1 MiB, which Linux only grants up to `net.core.rmem_max`.
@@ -63,11 +67,12 @@ A **probe** gets no reply. Its numbers are big-endian, and its size is that of t
 A **query** is `QUERY`, padded with anything to at least 512 bytes, so that a forged one can't draw
 a reply larger than itself. The reply is one line of JSON:
 
-    {"capacity_bps":966744,"accepted":10,"min_trains":5,"open":0,"rejected":{"mismatched":0,"duplicated":0,"lost":0,"reordered":0,"untimed":0,"outlier_gap":0,"crowded_out":0},"ignored_datagrams":0}
+    {"capacity_bps":966744,"accepted":10,"coarse":0,"min_trains":5,"open":0,"rejected":{"mismatched":0,"duplicated":0,"lost":0,"reordered":0,"untimed":0,"outlier_gap":0,"crowded_out":0},"ignored_datagrams":0}
 
-`capacity_bps` is in bits per second, and is null until `min_trains` have been accepted. `open`
-counts the trains that are still arriving. `ignored_datagrams` counts those that were neither a probe
-nor a query, and probes of a train that had already been judged.
+`capacity_bps` is in bits per second, and is null until `min_trains` have been accepted. `coarse`
+counts the coarse trains among the latest `--window` accepted ones, even while there's no figure.
+`open` counts the trains that are still arriving. `ignored_datagrams` counts those that were neither
+a probe nor a query, and probes of a train that had already been judged.
 
 From when it's judged, whether accepted or rejected, a train is remembered for a minute or for
 `--train-timeout`, whichever is longer. Only the latest 65,536 judged trains are remembered. Once a
@@ -106,8 +111,10 @@ Proved, for every input:
   be remembered for the longer of a minute and `--train-timeout`, and that time is never extended.
 - **The figure** is the median of the latest `--window` accepted estimates, and is one of them.
   There's a figure exactly when `--min-trains` have been accepted.
-- **Nothing moves the figure** but the last probe of an accepted train. A rejected train, a timeout,
-  a late probe and an unreadable datagram all leave it alone, and a query changes nothing.
+- **`coarse`** is exactly how many of those same trains had a spread under 100 microseconds.
+- **Nothing moves the figure or `coarse`** but the last probe of an accepted train. A rejected
+  train, a timeout, a late probe and an unreadable datagram all leave them alone, and a query
+  changes nothing.
 - **Sending.** Nothing is sent but replies. Each goes to a query's sender, from the address that the
   query was sent to. The task that answers a query sends one datagram at most.
 

@@ -1,11 +1,13 @@
 import concurrency_check { Call, Timing }
 import system { FakeLog }
 import ./helpers { key, probe }
+import ./train { Arrival }
+import ./wire
 
 with Inbox = mailbox.new(), Log = FakeLog.new()
 
-fn with_estimator<R>(f: fn() -> R) -> R {
-  settings = Settings { min_trains: 2, window: 10, gap_multiple: 3, train_timeout: 5s }
+fn with_estimator<R>(min_trains: TrainCount = 2, window: TrainCount = 10, f: fn() -> R) -> R {
+  settings = Settings { min_trains, window, gap_multiple: 3, train_timeout: 5s }
   tasks.cancel_when(f, () => run(settings))
 }
 
@@ -73,7 +75,68 @@ test "a call fails once the estimator has stopped" {
   expect query() fails _
 }
 
+// Submits a whole train of evenly spaced probes, and returns the report that follows it. A scene's
+// clock moves in whole milliseconds, so main.tests can't send a coarse train.
+fn report_after(id: Int, size: u16, gap_us: Int, sequences: [u16] = [0, 1]) -> Report {
+  for place, sequence in sequences {
+    arrival = Arrival { sequence, count: u16(sequences.size), size, time: 1000 * gap_us * place }
+    submit(Probe { train: key(id), arrival })
+  }
+
+  query()
+}
+
+test "a coarse train counts toward the figure, with a warning that a rejected one doesn't move" {
+  with_estimator(min_trains: 1, () => {
+    expect query().coarse == 0
+    expect wire.encode_report(report_after(1, size: 1500, gap_us: 2))
+      .starts_with(`{"capacity_bps":6000000000,"accepted":1,"coarse":1,"min_trains":1,`)
+    expect Log.lines[0]
+      == `info: train accepted sender="192.0.2.1:4000" train=1 estimate_bps=6000000000 `
+        + `spread_ns=2000`
+
+    report = report_after(2, size: 1500, gap_us: 10, sequences: [0, 2, 1])
+    expect report.rejected.get("reordered") == 1
+    expect report.capacity_bps == 6_000_000_000 and report.coarse == 1
+  })
+}
+
+test "a spread of 99 microseconds is coarse, and one of 100 isn't, however short its gaps" {
+  with_estimator(min_trains: 1, () => {
+    first = report_after(1, size: 1250, gap_us: 99)
+    expect first.capacity_bps == 101_010_101 and first.coarse == 1
+    second = report_after(2, size: 1250, gap_us: 10, sequences: List.filled_by(11, at => u16(at)))
+    expect second.capacity_bps == 101_010_101 and second.accepted == 2 and second.coarse == 1
+  })
+}
+
+// Submits a pair of each size and spread, and returns the figure and `coarse` after each.
+fn readings_after(pairs: [(u16, Int)]) -> List<(BitsPerSecond?, Int)> {
+  var readings = List<(BitsPerSecond?, Int)>()
+  for id, (size, gap_us) in pairs {
+    report = report_after(id, size, gap_us)
+    readings.push((report.capacity_bps, report.coarse))
+  }
+
+  readings
+}
+
+test "a coarse train is reported before there's a figure, and until it leaves the window" {
+  with_estimator(min_trains: 2, window: 2, () => {
+    expect readings_after([(1250, 50), (1250, 200), (1250, 400)])
+      == [(none, 1), (50_000_000, 1), (25_000_000, 0)]
+  })
+}
+
+test "a coarse train isn't mistaken for another with the same estimate" {
+  with_estimator(min_trains: 1, window: 2, () => {
+    expect readings_after([(1250, 100), (625, 50), (1250, 100), (1250, 100)])
+      == [(100_000_000, 0), (100_000_000, 1), (100_000_000, 1), (100_000_000, 0)]
+  })
+}
+
 // The race below has three trains of two probes each, and train n measures 1/(n + 1) Gbit/s.
+// They're all coarse.
 type TrainId = Int where 0 <= it < 3
 type Step = arrive(TrainId, is_last: Bool) | ask
 type Steps = List<Step> where it.size <= 6
@@ -99,6 +162,7 @@ fn Model.explains(self, report: Report) -> Bool {
   figure = if estimates.size < 2 { none } else { some(estimates[1]) }
   report.capacity_bps == figure
     and report.accepted == estimates.size
+    and report.coarse == estimates.size
     and report.open == open
     and report.ignored_datagrams == ignored
     and report.rejected.get("reordered") == reordered

@@ -50,9 +50,9 @@ fn spaced(gap: Duration, sequences: [u16] = [0, 1, 2, 3]) -> List<(u16, Duration
 test "a new responder has no figure" {
   with_server(() => {
     expect ask("QUERY".pad_end(512))
-      == `{"capacity_bps":null,"accepted":0,"min_trains":5,"open":0,"rejected":{"mismatched":0,`
-        + `"duplicated":0,"lost":0,"reordered":0,"untimed":0,"outlier_gap":0,"crowded_out":0},`
-        + `"ignored_datagrams":0}`
+      == `{"capacity_bps":null,"accepted":0,"coarse":0,"min_trains":5,"open":0,"rejected":{`
+        + `"mismatched":0,"duplicated":0,"lost":0,"reordered":0,"untimed":0,"outlier_gap":0,`
+        + `"crowded_out":0},"ignored_datagrams":0}`
         + "\n"
   })
 }

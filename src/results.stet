@@ -10,25 +10,35 @@ pub type Results {
   pub readonly accepted: Size = 0,
   rejected: Map<Reason, Int> = Map(),
 
-  // The estimates that the figure is taken from, oldest first.
-  latest: List<Int> = [],
+  // The trains that the figure is taken from, oldest first.
+  latest: List<Measurement> = [],
 
-  // The same in ascending order, so that neither a train nor a query needs a sort.
+  // Their estimates in ascending order, so that neither a train nor a query needs a sort.
   ascending: List<Int> = [],
+
+  // How many of them are coarse.
+  pub readonly coarse: Size = 0,
 }
-  claim @latest.size == min(@accepted, @window) and @latest.all(estimate => estimate >= 0)
-  claim @ascending.is_sorted() and is_permutation(@ascending, @latest)
+  claim @latest.size == min(@accepted, @window)
+  claim @ascending.is_sorted() and is_permutation(@ascending, estimates_of(@latest))
+  claim @coarse == @latest.count(measurement => measurement.spread_ns < 100_000)
+
+spec fn estimates_of(measurements: [Measurement]) -> [Int] {
+  measurements.map(measurement => Int(measurement.estimate))
+}
 
 pub fn Results.new(min_trains: TrainCount, window: TrainCount) -> Results {
   claim result.accepted == 0 and result.min_trains == min_trains and result.window == window
-  claim result.judged_count() == 0
+  claim result.judged_count() == 0 and result.coarse == 0
 
   Results { min_trains, window }
 }
 
 pub fn Results.figure(self) -> BitsPerSecond? {
   claim (result is none) == (@accepted < @min_trains)
-  claim if result is some(figure) { median.is_median(figure, @latest) and @latest.has(figure) }
+  claim if result is some(figure) {
+    median.is_median(figure, estimates_of(@latest)) and estimates_of(@latest).has(figure)
+  }
 
   if @accepted < @min_trains { none } else { median.of_sorted(@ascending) }
 }
@@ -42,17 +52,20 @@ pub spec fn Results.judged_count(self) -> Int {
 // Whether no train has been accepted since `before`, so that this figure and all later ones are as
 // they would have been.
 pub spec fn Results.has_same_estimates(self, before: Results) -> Bool {
-  @accepted == before.accepted and @latest == before.latest and @figure() == before.figure()
+  @accepted == before.accepted
+    and @latest == before.latest
+    and @figure() == before.figure()
+    and @coarse == before.coarse
 }
 
 // Whether these are the results `before`, with one more verdict.
 pub spec fn Results.has_recorded(self, verdict: Verdict, before: Results) -> Bool {
   estimates_are_right = match verdict {
     :rejected(_) => @has_same_estimates(before)
-    :accepted(Measurement { estimate, .. }) => @accepted == before.accepted + 1
+    :accepted(measurement) => @accepted == before.accepted + 1
       and @latest
         == (if before.accepted < before.window { before.latest } else { before.latest[1..] })
-          + [estimate]
+          + [measurement]
   }
 
   estimates_are_right and every reason: Reason {
@@ -67,10 +80,16 @@ pub fn Results.record(edit self, verdict: Verdict) {
 
   match verdict {
     :rejected(reason) => @rejected.get_or_insert(reason, 0) += 1
-    :accepted(Measurement { estimate, .. }) => {
-      if @latest.size == @window { remove_sorted(edit @ascending, @latest.remove(0)) }
-      @latest.push(estimate)
-      insert_sorted(edit @ascending, estimate)
+    :accepted(measurement) => {
+      if @latest.size == @window {
+        oldest = @latest.remove(0)
+        remove_sorted(edit @ascending, oldest.estimate)
+        if oldest.is_coarse() { @coarse -= 1 }
+      }
+
+      @latest.push(measurement)
+      insert_sorted(edit @ascending, measurement.estimate)
+      if measurement.is_coarse() { @coarse += 1 }
       @accepted += 1
     }
   }

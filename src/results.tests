@@ -1,3 +1,4 @@
+import sim
 import ./helpers { accepted }
 
 fn figures(take results: Results, verdicts: [Verdict]) -> List<BitsPerSecond?> {
@@ -41,15 +42,26 @@ test "the figure follows a path that has changed" {
 
 type SmallCount = Int where 1 <= it <= 5
 
+// Generated spreads are seldom close to 100 microseconds, so this moves some of them there.
+fn near_the_threshold(verdict: Verdict) -> Verdict {
+  :accepted(measurement) = verdict else return verdict
+  accepted(measurement.estimate, sim.one_of([measurement.spread_ns, 99_999, 100_000]))
+}
+
 test "the results agree with a plain list" (
   verdicts: List<Verdict>,
   min_trains: SmallCount,
   window: SmallCount,
 ) {
-  var results = Results.new(min_trains, window), estimates = List<Int>()
-  for verdict in verdicts {
+  var results = Results.new(min_trains, window), estimates = List<Int>(), spreads = List<Int>()
+  for verdict in verdicts.map(near_the_threshold) {
     results.record(verdict)
-    if verdict is :accepted(measurement) { estimates.push(measurement.estimate) }
+    if verdict is :accepted(measurement) {
+      estimates.push(measurement.estimate)
+      spreads.push(measurement.spread_ns)
+    }
+
+    expect results.coarse == spreads.last_items(window).count(spread => spread < 100_000)
     if estimates.size < min_trains {
       expect results.figure() is none
     } else {

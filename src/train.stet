@@ -27,6 +27,11 @@ pub type Reason =
 // What an accepted train gave. Its spread is the time from its first arrival to its last.
 pub data Measurement { estimate: BitsPerSecond, spread_ns: Int }
 
+// Arrivals are stamped to the microsecond, so over a shorter spread a tick is more than 1% of it.
+const min_fine_spread_ns = 100_000
+
+pub fn Measurement.is_coarse(self) -> Bool { @spread_ns < min_fine_spread_ns }
+
 pub type Verdict = accepted(Measurement) | rejected(Reason)
 
 // Every probe came once and in order, and they're all alike.

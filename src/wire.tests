@@ -22,6 +22,7 @@ test "the longest report is no larger than the shortest query" {
   report = Report {
     capacity_bps: most,
     accepted: most,
+    coarse: most,
     min_trains: most,
     open: most,
     rejected: Map.of(Reason.all, reason => (reason.name, most)),

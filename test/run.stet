@@ -1,12 +1,19 @@
 // Checks the built responder, for what a simulation can't show: the kernel's timestamps, the
 // largest sizes, and a log that nobody reads.
 import exec
+import io
 import json { Json }
 import net
 import settings
 import tasks
 
-data Report is Json { capacity_bps: Int?, accepted: Int, open: Int, rejected: Map<Text, Int> }
+data Report is Json {
+  capacity_bps: Int?,
+  accepted: Int,
+  coarse: Int,
+  open: Int,
+  rejected: Map<Text, Int>,
+}
 
 fn Report.rejected_for(self, reason: Str) -> Int {
   @rejected.get(reason) else panic("a report lists every reason")
@@ -99,6 +106,27 @@ fn check_unread_log(socket: net.Socket) {
   if query(socket).accepted != 110_000 { panic("a full log held up a train") }
 }
 
+// On loopback, a pair that's sent with no pause takes a few microseconds. A busy machine can
+// stretch any of them, so the reply is compared with the spreads that were logged.
+fn check_coarse_trains(port: net.Port) {
+  (server, socket) = start(port, log: :file("coarse.log", :truncate))
+  for id in 0..200 {
+    send_probe(socket, id, 0, count: 2, size: 1500)
+    if id % 10 == 0 { _ = tasks.sleep(1ms) }
+    send_probe(socket, id, 1, count: 2, size: 1500)
+    _ = query(socket)
+  }
+
+  report = query(socket)
+  if exec.stop(server, :term, 10s) is not :exited(0) { panic("the server didn't stop cleanly") }
+  log = io.read_text("coarse.log")
+  spreads = log.lines().filter_map(line => line.cut_text("spread_ns=").1?.to_int())
+  coarse = spreads.count(spread => spread < 100_000)
+  if spreads.size != report.accepted or coarse != report.coarse or coarse == 0 {
+    panic("{coarse} of {spreads.size} logged trains are coarse: {json.encode(report)}")
+  }
+}
+
 fn start(port: net.Port, log: exec.Stdio) -> (exec.Child, net.Socket) {
   program = Env.get("PROGRAM") else panic("PROGRAM isn't set")
 
@@ -125,6 +153,8 @@ fn main() {
   check_full_table(socket)
   check_largest_window(socket)
   if exec.stop(server, :term, 10s) is not :exited(0) { panic("the server didn't stop cleanly") }
+
+  check_coarse_trains(port)
 
   (unread_server, unread_socket) = start(port, log: :pipe)
   check_unread_log(unread_socket)
