@@ -11,7 +11,7 @@ pub type Results {
   rejected: Map<Reason, Int> = Map(),
 
   // The trains that the figure is taken from, oldest first.
-  latest: List<Measurement> = [],
+  latest: Deque<Measurement> = Deque(),
 
   // Their estimates in ascending order, so that neither a train nor a query needs a sort.
   ascending: List<Int> = [],
@@ -21,10 +21,10 @@ pub type Results {
 }
   claim @latest.size == min(@accepted, @window)
   claim @ascending.is_sorted() and is_permutation(@ascending, estimates_of(@latest))
-  claim @coarse == @latest.count(measurement => measurement.spread_ns < 100_000)
+  claim @coarse == @latest.items().count(measurement => measurement.spread_ns < 100_000)
 
-spec fn estimates_of(measurements: [Measurement]) -> [Int] {
-  measurements.map(measurement => Int(measurement.estimate))
+spec fn estimates_of(measurements: Deque<Measurement>) -> [Int] {
+  measurements.items().map(measurement => Int(measurement.estimate))
 }
 
 pub fn Results.new(min_trains: TrainCount, window: TrainCount) -> Results {
@@ -53,19 +53,19 @@ pub spec fn Results.judged_count(self) -> Int {
 // they would have been.
 pub spec fn Results.has_same_estimates(self, before: Results) -> Bool {
   @accepted == before.accepted
-    and @latest == before.latest
+    and @latest.items() == before.latest.items()
     and @figure() == before.figure()
     and @coarse == before.coarse
 }
 
 // Whether these are the results `before`, with one more verdict.
 pub spec fn Results.has_recorded(self, verdict: Verdict, before: Results) -> Bool {
+  earlier = before.latest.items()
   estimates_are_right = match verdict {
     :rejected(_) => @has_same_estimates(before)
     :accepted(measurement) => @accepted == before.accepted + 1
-      and @latest
-        == (if before.accepted < before.window { before.latest } else { before.latest[1..] })
-          + [measurement]
+      and @latest.items()
+        == (if before.accepted < before.window { earlier } else { earlier[1..] }) + [measurement]
   }
 
   estimates_are_right and every reason: Reason {
@@ -82,12 +82,16 @@ pub fn Results.record(edit self, verdict: Verdict) {
     :rejected(reason) => @rejected.get_or_insert(reason, 0) += 1
     :accepted(measurement) => {
       if @latest.size == @window {
-        oldest = @latest.remove(0)
+        oldest = @latest.pop_front() else panic("a full window has a train")
+        prove estimates_of(old @latest) == [Int(oldest.estimate)] + estimates_of(@latest)
         remove_sorted(edit @ascending, oldest.estimate)
         if oldest.is_coarse() { @coarse -= 1 }
       }
 
-      @latest.push(measurement)
+      spec kept = estimates_of(@latest)
+      prove is_permutation(@ascending, kept)
+      @latest.push_back(measurement)
+      prove estimates_of(@latest) == kept + [Int(measurement.estimate)]
       insert_sorted(edit @ascending, measurement.estimate)
       if measurement.is_coarse() { @coarse += 1 }
       @accepted += 1
