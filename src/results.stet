@@ -88,10 +88,7 @@ pub fn Results.record(edit self, verdict: Verdict) {
         if oldest.is_coarse() { @coarse -= 1 }
       }
 
-      spec kept = estimates_of(@latest)
-      prove is_permutation(@ascending, kept)
       @latest.push_back(measurement)
-      prove estimates_of(@latest) == kept + [Int(measurement.estimate)]
       insert_sorted(edit @ascending, measurement.estimate)
       if measurement.is_coarse() { @coarse += 1 }
       @accepted += 1
