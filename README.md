@@ -107,8 +107,8 @@ Proved, for every input:
   to a bit per second. The arithmetic can't overflow for any spread.
 - **Counting.** The trains that have begun are always as many as the open, the accepted and the
   rejected together, and each rejection adds one to its own reason alone. A probe is ignored exactly
-  when its train isn't open and is remembered as judged. However a train ends, it's then put down to
-  be remembered for the longer of a minute and `--train-timeout`, and that time is never extended.
+  when its train isn't open and is remembered as judged. However a train ends, its time to be
+  forgotten is set to a minute or `--train-timeout` later, whichever is longer, and never put off.
 - **The figure** is the median of the latest `--window` accepted estimates, and is one of them.
   There's a figure exactly when `--min-trains` have been accepted.
 - **`coarse`** is exactly how many of those same trains had a spread under 100 microseconds.
