@@ -8,7 +8,7 @@ None.
    median gap, contributes no estimate.
 2. A train's estimate is its packet bits, times one less than its packet count, over its spread,
    and working it out never overflows.
-3. The figure is the median of the accepted trains, and a rejected train never changes it.
+3. `QUERY`'s figure is the median of the accepted trains, and a rejected train never changes it.
 4. There's no figure until the configured minimum number of trains has been accepted.
 5. Each train is counted once, as accepted or under one reason for rejection. None is counted a
    second time before its timeout has passed, unless 65,536 others have been judged since it was.
@@ -16,18 +16,33 @@ None.
 7. Nobody can use the responder to flood someone else: no reply is larger than its query.
 8. `coarse` is exactly the number of coarse trains among those that the median is taken from. An
    accepted train is coarse when its spread is under 100 microseconds.
+9. A site's figure is the median of its own recent trains. No other site's train is ever in it, nor
+   one that has aged out.
+10. A rejected train never changes any site's figure.
 
 ## Other rules
 - The median of an even number of values is the lower middle one, for gaps and for estimates. So the
   figure is always one that was measured, and a long gap can't hide by raising the median.
 - Estimates are in bits per second, rounded down. A spread over a second is estimated like any
   other.
-- The figure is the median of the latest `--window` accepted trains.
+- `QUERY`'s figure is the median of the latest `--window` accepted trains, from all senders.
+- A site's train is recent while it's among that site's latest `--window` accepted trains, and less
+  than `--site-age` has passed since it was accepted. A change of date doesn't age it.
+- A site has a figure only while `--min-trains` of its trains are recent.
+- At most `--max-sites` sites are kept. An accepted train always gets its site a place, and a
+  rejected one never takes the place of a site that has a recent train.
+- In the line to be forgotten, trains that are judged at the same instant count in the order that
+  they were judged. Neither a query nor a rejected train moves a site that's kept.
+- A train that's lost or crowded out counts for the site that sent it, at the time that it's judged.
+  So a train that was open when its site was forgotten can add the site again.
+- A site query has exactly one space before its address, and its padding may mix spaces and zero
+  bytes. An address with brackets, a zone such as `%eth0`, or an IPv4 part with a leading zero gets
+  no reply. Link-local senders with the same address are one site, whatever their interface.
 - A coarse train isn't rejected, since on a fast link only the delayed trains would be left. Its
   estimate counts like any other.
 - A probe's size is its UDP payload, without headers. With 1,472-byte probes over IPv4, the figure
   is 1.9% below the link's capacity at the IP layer.
-- All senders share one figure, and nothing checks who a sender is.
+- Nothing checks who a sender is, and anyone may ask about any site.
 - There's no warm-up after a start. Linux turns timestamps on in the background, and until then
   stamps a datagram when it's read. A train that comes then counts, though its estimate can be
   double the truth.
@@ -44,7 +59,8 @@ None.
   time is `lost`. So is one whose probes overflow the socket's buffer.
 - A flood of trains can get good ones lost or crowded out, though it adds no estimate unless its own
   trains are accepted.
-- The figure doesn't age: it stays until more trains are accepted. The counts are since the start.
+- `QUERY`'s figure doesn't age: it stays until more trains are accepted. Its counts are since the
+  start.
 - A query sees every probe that was read before it.
 - A reply comes from the address that its query was sent to. So a query to a broadcast address gets
   none.
