@@ -186,7 +186,7 @@ fn record(edit results: Results, judgment: Judgment) {
 fn State.report(self) -> Report {
   claim result.capacity_bps == @results.figure() and result.accepted == @results.accepted
   claim (result.capacity_bps is none) == (result.accepted < result.min_trains)
-  claim result.coarse == @results.coarse and result.min_trains == @results.min_trains
+  claim result.coarse == @results.coarse() and result.min_trains == @results.min_trains
   claim result.open == @trains.open_count() and result.ignored_datagrams == @ignored_datagrams
   claim every reason: Reason {
     result.rejected.get(reason.name) == @results.rejected_for(reason)
@@ -195,7 +195,7 @@ fn State.report(self) -> Report {
   Report {
     capacity_bps: @results.figure(),
     accepted: @results.accepted,
-    coarse: @results.coarse,
+    coarse: @results.coarse(),
     min_trains: @results.min_trains,
     open: @trains.open_count(),
     rejected: Map.of(Reason.all, reason => (reason.name, @results.rejected_for(reason))),

@@ -1,6 +1,7 @@
 // What the judged trains add up to: the counts, and the figure that's published.
 import ./median
-import ./train { BitsPerSecond, Measurement, Reason, Verdict }
+import ./train { BitsPerSecond, Reason, Verdict }
+import ./window { Window, estimates_of }
 
 pub type TrainCount = Int where 1 <= it <= 100_000
 
@@ -10,26 +11,14 @@ pub type Results {
   pub readonly accepted: Size = 0,
   rejected: Map<Reason, Int> = Map(),
 
-  // The trains that the figure is taken from, oldest first.
-  latest: Deque<Measurement> = Deque(),
-
-  // Their estimates in ascending order, so that neither a train nor a query needs a sort.
-  ascending: List<Int> = [],
-
-  // How many of them are coarse.
-  pub readonly coarse: Size = 0,
+  // The trains that the figure is taken from.
+  latest: Window = Window.new(),
 }
-  claim @latest.size == min(@accepted, @window)
-  claim @ascending.is_sorted() and is_permutation(@ascending, estimates_of(@latest))
-  claim @coarse == @latest.items().count(measurement => measurement.spread_ns < 100_000)
-
-spec fn estimates_of(measurements: Deque<Measurement>) -> [Int] {
-  measurements.items().map(measurement => Int(measurement.estimate))
-}
+  claim @latest.size() == min(@accepted, @window)
 
 pub fn Results.new(min_trains: TrainCount, window: TrainCount) -> Results {
   claim result.accepted == 0 and result.min_trains == min_trains and result.window == window
-  claim result.judged_count() == 0 and result.coarse == 0
+  claim result.judged_count() == 0 and result.coarse() == 0
 
   Results { min_trains, window }
 }
@@ -37,10 +26,17 @@ pub fn Results.new(min_trains: TrainCount, window: TrainCount) -> Results {
 pub fn Results.figure(self) -> BitsPerSecond? {
   claim (result is none) == (@accepted < @min_trains)
   claim if result is some(figure) {
-    median.is_median(figure, estimates_of(@latest)) and estimates_of(@latest).has(figure)
+    median.is_median(figure, estimates_of(@latest.trains()))
+      and estimates_of(@latest.trains()).has(figure)
   }
 
-  if @accepted < @min_trains { none } else { median.of_sorted(@ascending) }
+  if @accepted < @min_trains { none } else { @latest.median() }
+}
+
+pub fn Results.coarse(self) -> Size {
+  claim result == @latest.trains().count(measurement => measurement.spread_ns < 100_000)
+
+  @latest.coarse
 }
 
 pub fn Results.rejected_for(self, reason: Reason) -> Int { @rejected.get(reason) else 0 }
@@ -53,18 +49,18 @@ pub spec fn Results.judged_count(self) -> Int {
 // they would have been.
 pub spec fn Results.has_same_estimates(self, before: Results) -> Bool {
   @accepted == before.accepted
-    and @latest.items() == before.latest.items()
+    and @latest.trains() == before.latest.trains()
     and @figure() == before.figure()
-    and @coarse == before.coarse
+    and @coarse() == before.coarse()
 }
 
 // Whether these are the results `before`, with one more verdict.
 pub spec fn Results.has_recorded(self, verdict: Verdict, before: Results) -> Bool {
-  earlier = before.latest.items()
+  earlier = before.latest.trains()
   estimates_are_right = match verdict {
     :rejected(_) => @has_same_estimates(before)
     :accepted(measurement) => @accepted == before.accepted + 1
-      and @latest.items()
+      and @latest.trains()
         == (if before.accepted < before.window { earlier } else { earlier[1..] }) + [measurement]
   }
 
@@ -81,31 +77,9 @@ pub fn Results.record(edit self, verdict: Verdict) {
   match verdict {
     :rejected(reason) => @rejected.get_or_insert(reason, 0) += 1
     :accepted(measurement) => {
-      if @latest.size == @window {
-        oldest = @latest.pop_front() else panic("a full window has a train")
-        prove estimates_of(old @latest) == [Int(oldest.estimate)] + estimates_of(@latest)
-        remove_sorted(edit @ascending, oldest.estimate)
-        if oldest.is_coarse() { @coarse -= 1 }
-      }
-
-      @latest.push_back(measurement)
-      insert_sorted(edit @ascending, measurement.estimate)
-      if measurement.is_coarse() { @coarse += 1 }
+      if @latest.size() == @window { @latest.drop_oldest() }
+      @latest.push(measurement)
       @accepted += 1
     }
   }
-}
-
-fn insert_sorted(edit values: List<Int>, value: Int) {
-  proved require values.is_sorted()
-  claim values.is_sorted() and is_permutation(values, old values + [value])
-
-  values.insert(values.partition_point(each => each < value), value)
-}
-
-fn remove_sorted(edit values: List<Int>, value: Int) {
-  proved require values.is_sorted() and values.has(value)
-  claim values.is_sorted() and is_permutation(values + [value], old values)
-
-  values.remove(values.partition_point(each => each < value))
 }

@@ -61,7 +61,7 @@ test "the results agree with a plain list" (
       spreads.push(measurement.spread_ns)
     }
 
-    expect results.coarse == spreads.last_items(window).count(spread => spread < 100_000)
+    expect results.coarse() == spreads.last_items(window).count(spread => spread < 100_000)
     if estimates.size < min_trains {
       expect results.figure() is none
     } else {
