@@ -1,10 +1,12 @@
-// The task that owns the open trains and the results. Other tasks reach it through its mailbox.
+// The task that owns the open trains, the results and the sites. Other tasks reach it through its
+// mailbox.
 import json { Json }
 import logging
 import tasks
 import server/mailbox
 import ./grouping { Judgment, Probe, Trains }
 import ./results { Results, TrainCount }
+import ./sites { Sites }
 import ./train { BitsPerSecond, GapMultiple, Reason }
 
 pub data Settings {
@@ -77,6 +79,7 @@ pub fn run(settings: Settings) {
   var state = State {
     trains: Trains.new(settings.gap_multiple, settings.train_timeout),
     results: Results.new(settings.min_trains, settings.window),
+    sites: Sites.new(settings.min_trains, settings.window),
   }
 
   while not tasks.is_canceled() {
@@ -90,7 +93,7 @@ pub fn run(settings: Settings) {
   Inbox.close()
 }
 
-type State { trains: Trains, results: Results, ignored_datagrams: Int = 0 }
+type State { trains: Trains, results: Results, sites: Sites, ignored_datagrams: Int = 0 }
   // Each train that has begun is either open or counted, and only once.
   claim @trains.begun == @trains.open_count() + @results.judged_count()
 
@@ -110,7 +113,7 @@ fn State.expire(edit self, now: MonotonicTime) {
     last Trains.expire_one returned some(judgment) and verdict == judgment.verdict
   }
 
-  while @trains.expire_one(now) is some(judgment) { record(edit @results, judgment) }
+  while @trains.expire_one(now) is some(judgment) { record(edit @results, edit @sites, judgment) }
 }
 
 fn State.handle(edit self, request: Request, now: MonotonicTime) -> Report? {
@@ -149,15 +152,17 @@ fn State.handle(edit self, request: Request, now: MonotonicTime) -> Report? {
     :probe(probe) => match @trains.add(probe, now) {
       :waiting => {}
       :late => @ignored_datagrams += 1
-      :ended(judgment) => record(edit @results, judgment)
+      :ended(judgment) => record(edit @results, edit @sites, judgment)
     }
   }
 
   none
 }
 
-fn record(edit results: Results, judgment: Judgment) {
+fn record(edit results: Results, edit sites: Sites, judgment: Judgment) {
+  site = judgment.train.site()
   results.record(judgment.verdict)
+  sites.record(site, judgment.verdict)
   sender = judgment.train.sender
   id = judgment.train.id
   match judgment.verdict {
@@ -178,6 +183,10 @@ fn record(edit results: Results, judgment: Judgment) {
           ("capacity_bps", "{figure}"),
           ("accepted", "{results.accepted}"),
         ])
+      }
+
+      if sites.figure(site) is some(figure) {
+        logging.info("site figure", [("site", "{site}"), ("capacity_bps", "{figure}")])
       }
     }
   }

@@ -31,7 +31,26 @@ test "each verdict and each published estimate is logged, even a loss that nothi
     `info: train rejected sender="192.0.2.1:4000" train=2 reason="reordered"`,
     `info: train accepted sender="192.0.2.1:4000" train=3 estimate_bps=500000000 spread_ns=48000`,
     `info: estimate published capacity_bps=500000000 accepted=2`,
+    `info: site figure site="192.0.2.1" capacity_bps=500000000`,
     `info: train rejected sender="192.0.2.1:4000" train=4 reason="lost"`,
+  ]
+}
+
+test "a site's logged figure is of its own trains, whatever their port or their address's form" {
+  with_estimator(() => {
+    for (from, gap_ns) in [
+      ("192.0.2.1:4000", 12_000),
+      ("[2001:db8::1]:4000", 48_000),
+      ("[::ffff:192.0.2.1]:4001", 24_000),
+      ("[2001:db8::1]:4001", 48_000),
+    ] {
+      for sequence in [u16(0), 1] { submit(probe(key(1, from), sequence, 2, gap_ns)) }
+    }
+  })
+
+  expect Log.lines.filter(line => line.contains("site figure")) == [
+    `info: site figure site="192.0.2.1" capacity_bps=500000000`,
+    `info: site figure site="2001:db8::1" capacity_bps=250000000`,
   ]
 }
 

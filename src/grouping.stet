@@ -2,6 +2,7 @@
 import addr
 import lru { Lru }
 import sorted { SortedMap }
+import ./sites { SiteAddress }
 import ./train { Arrival, GapMultiple, Verdict }
 
 // A judged train is remembered, so that a straggler or a copy doesn't count as another train.
@@ -14,6 +15,8 @@ pub data Limits { open: Int = 4096, remembered: Int = 65_536 } where open >= 1, 
 pub data TrainKey { sender: addr.Endpoint, id: u64 }
 pub data Probe { train: TrainKey, arrival: Arrival }
 pub data Judgment { train: TrainKey, verdict: Verdict }
+
+pub fn TrainKey.site(self) -> SiteAddress { @sender.address.unmapped() }
 
 pub type Outcome =
   | waiting          // The probe's train needs more.

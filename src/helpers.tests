@@ -1,11 +1,14 @@
 import addr
 import ./grouping { Probe, TrainKey }
+import ./sites { SiteAddress }
 import ./train { Arrival, BitsPerSecond, Measurement, ProbeCount, Verdict }
 
 pub fn key(id: Int, from: Str = "192.0.2.1:4000") -> TrainKey {
   sender = addr.Endpoint.read(from) else panic("that's an address")
   TrainKey { sender, id: u64(id) }
 }
+
+pub fn site(address: Str) -> SiteAddress { addr.parse(address) else panic("that's an address") }
 
 // A 1,500-byte probe. The default gap makes a train of them measure 1 Gbit/s.
 pub fn probe(train: TrainKey, sequence: u16, count: ProbeCount, gap_ns: Int = 12_000) -> Probe {
