@@ -36,6 +36,9 @@ pub type Trains {
   // The open trains by their deadlines, and then by their serial numbers. So the oldest is first.
   by_age: SortedMap<(MonotonicTime, Int), TrainKey> = SortedMap.new(),
 
+  // How many open trains each site has, for those that have any.
+  open_by_site: Map<SiteAddress, Size> = Map(),
+
   // How many trains have ever been opened, which is also the next one's serial number.
   pub readonly begun: Size = 0,
   judged: Lru<TrainKey, ()>,
@@ -109,6 +112,8 @@ pub fn Trains.new(
 }
 
 pub fn Trains.open_count(self) -> Size { @open.size }
+
+pub fn Trains.open_count_of(self, site: SiteAddress) -> Size { @open_by_site.get(site) else 0 }
 
 pub fn Trains.next_deadline(self) -> MonotonicTime? {
   claim (result is none) == @open.is_empty()
@@ -230,6 +235,7 @@ fn Trains.begin(edit self, probe: Probe, now: MonotonicTime) {
   deadline = now + @timeout
   @open[probe.train] = OpenTrain { serial: @begun, deadline, arrivals: [probe.arrival] }
   _ = @by_age.put((deadline, @begun), probe.train)
+  @open_by_site.get_or_insert(probe.train.site(), 0) += 1
   @begun += 1
 }
 
@@ -238,6 +244,9 @@ fn Trains.close(edit self, key: TrainKey, now: MonotonicTime) -> List<Arrival> {
 
   open = @open.swap_remove(key) else panic("only an open train is closed")
   _ = @by_age.remove((open.deadline, open.serial))
+  site = key.site()
+  @open_by_site[site] -= 1
+  if @open_by_site[site] == 0 { @open_by_site.swap_remove(site) }
   _ = @judged.put(key, (), weight: 0, expires: now + max(min_remembered_for, @timeout))
   open.arrivals
 }

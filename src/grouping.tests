@@ -1,5 +1,5 @@
 import sim
-import ./helpers { accepted, key, probe }
+import ./helpers { accepted, key, probe, site }
 
 const gigabit = accepted(1_000_000_000, spread_ns: 12_000)
 
@@ -22,11 +22,14 @@ test "trains that overlap are told apart by their id and their sender" {
 
   for train in keys { expect trains.add(probe(train, 0, 2), now) == :waiting }
   expect trains.open_count() == keys.size
+  expect trains.open_count_of(site("192.0.2.1")) == 3
+  expect trains.open_count_of(site("2001:db8::1")) == 1
   for train in keys {
     expect trains.add(probe(train, 1, 2), now) == ended(train, gigabit)
   }
 
   expect trains.open_count() == 0 and trains.next_deadline() is none
+  expect trains.open_by_site.is_empty()
 }
 
 test "a hole that's filled makes a train reordered, and one that isn't makes it lost" {
@@ -210,6 +213,11 @@ test "grouping agrees with a plain list, through full tables and long pauses" (
     next = model.draw_probe(time: 12_000 * step)
     expect trains.add(next, now) == model.add(next, now)
     expect trains.open_count() == model.open.size
+    for address in [site("192.0.2.1"), site("192.0.2.2")] {
+      expect trains.open_count_of(address)
+        == model.open.count(each => each.key.sender.address == address)
+    }
+
     expect trains.next_deadline() == model.open.first().map(oldest => oldest.began + timeout)
   }
 }
