@@ -6,7 +6,7 @@ import tasks
 import server/mailbox
 import ./grouping { Judgment, Probe, Trains }
 import ./results { Results, TrainCount }
-import ./sites { Sites }
+import ./sites { SiteAddress, Sites }
 import ./train { BitsPerSecond, GapMultiple, Reason }
 
 pub data Settings {
@@ -28,15 +28,28 @@ pub data Report {
 
 pub Report is Json { writes_null = true }
 
-pub type Request = probe(Probe) | unreadable | query
+pub data SiteReport {
+  site: Text,
+  capacity_bps: BitsPerSecond?,
+  accepted: Int,
+  recent: Int,
+  coarse: Int,
+  min_trains: Int,
+  open: Int,
+  rejected: Map<Text, Int>,
+}
 
-// Only a query gets a report.
-pub shared port Inbox = mailbox.Mailbox<Request, Report?>
+pub SiteReport is Json { writes_null = true }
 
-// These three return once the estimator has dealt with the call, and fail if it has stopped.
+pub type Request = probe(Probe) | unreadable | query | site_query(SiteAddress)
+pub type Answer = done | report(Report) | site_report(SiteReport)
+
+pub shared port Inbox = mailbox.Mailbox<Request, Answer>
+
+// These four return once the estimator has dealt with the call, and fail if it has stopped.
 pub fn submit(probe: Probe) {
-  claim mailbox.call<Request, Report?>.calls.size == 1
-  claim before mailbox.call<Request, Report?>(_, request, _) { request == :probe(probe) }
+  claim mailbox.call<Request, Answer>.calls.size == 1
+  claim before mailbox.call<Request, Answer>(_, request, _) { request == :probe(probe) }
 
   _ = mailbox.call(Inbox, :probe(probe))
 }
@@ -45,10 +58,23 @@ pub fn count_unreadable() { _ = mailbox.call(Inbox, :unreadable) }
 
 pub fn query() -> Report {
   claim if succeeds {
-    last mailbox.call<Request, Report?> returned some(report) and identical(result, report)
+    last mailbox.call<Request, Answer> returned :report(report) and identical(result, report)
   }
 
-  mailbox.call(Inbox, :query, is_read_only: true) else panic("a query gets a report")
+  :report(report) =
+    mailbox.call(Inbox, :query, is_read_only: true) else panic("a query gets a report")
+  report
+}
+
+pub fn query_site(site: SiteAddress) -> SiteReport {
+  claim before mailbox.call<Request, Answer>(_, request, _) { request == :site_query(site) }
+  claim if succeeds {
+    last mailbox.call<Request, Answer> returned :site_report(report) and identical(result, report)
+  }
+
+  :site_report(report) = mailbox.call(Inbox, :site_query(site), is_read_only: true)
+    else panic("a site query gets a site's report")
+  report
 }
 
 // Serves the inbox until it's canceled. It also wakes at each open train's deadline, so that a loss
@@ -64,12 +90,12 @@ pub fn run(settings: Settings) {
   claim before State.handle(_, _, now) { last Clock.monotonic returned time and now == time }
 
   // No request is dropped or made up, and the reply is the one that handling it gave.
-  claim after mailbox.receive<Request, Report?>(_) returned some((_, received)) {
+  claim after mailbox.receive<Request, Answer>(_) returned some((_, received)) {
     State.handle(request: received) called
   }
 
   claim before State.handle(_, request, _) {
-    last mailbox.receive<Request, Report?>(_) returned some((_, received)) and received == request
+    last mailbox.receive<Request, Answer>(_) returned some((_, received)) and received == request
   }
 
   claim before Inbox.reply(_, reply) {
@@ -116,10 +142,11 @@ fn State.expire(edit self, now: MonotonicTime) {
   while @trains.expire_one(now) is some(judgment) { record(edit @results, edit @sites, judgment) }
 }
 
-fn State.handle(edit self, request: Request, now: MonotonicTime) -> Report? {
+fn State.handle(edit self, request: Request, now: MonotonicTime) -> Answer {
   proved require not @trains.has_overdue(now)
   claim match request {
-    :query => identical(self, old self) and result == @report()
+    :query => identical(self, old self) and result == :report(@report())
+    :site_query(site) => identical(self, old self) and result == :site_report(@site_report(site))
     :unreadable =>
       identical(self, State { ..old self, ignored_datagrams: old @ignored_datagrams + 1 })
     :probe(_) => true
@@ -147,7 +174,8 @@ fn State.handle(edit self, request: Request, now: MonotonicTime) -> Report? {
   }
 
   match request {
-    :query => return @report()
+    :query => return :report(@report())
+    :site_query(site) => return :site_report(@site_report(site))
     :unreadable => @ignored_datagrams += 1
     :probe(probe) => match @trains.add(probe, now) {
       :waiting => {}
@@ -156,7 +184,7 @@ fn State.handle(edit self, request: Request, now: MonotonicTime) -> Report? {
     }
   }
 
-  none
+  :done
 }
 
 fn record(edit results: Results, edit sites: Sites, judgment: Judgment) {
@@ -209,5 +237,18 @@ fn State.report(self) -> Report {
     open: @trains.open_count(),
     rejected: Map.of(Reason.all, reason => (reason.name, @results.rejected_for(reason))),
     ignored_datagrams: @ignored_datagrams,
+  }
+}
+
+fn State.site_report(self, site: SiteAddress) -> SiteReport {
+  SiteReport {
+    site: "{site}",
+    capacity_bps: @sites.figure(site),
+    accepted: @sites.accepted(site),
+    recent: @sites.recent(site),
+    coarse: @sites.coarse(site),
+    min_trains: @sites.min_trains,
+    open: @trains.open_count_of(site),
+    rejected: Map.of(Reason.all, reason => (reason.name, @sites.rejected_for(site, reason))),
   }
 }

@@ -1,10 +1,12 @@
 // These tests run the real main on a simulated network and clock.
+import addr
 import json
 import server/scenarios {
-  checkpoint, move_clock, run_command, send_sigterm, udp_connect_to, wait, write_bytes,
+  checkpoint, move_clock, run_command, send_sigterm, server_log, udp_connect_to, wait, write_bytes,
 }
-import ./estimator { Report }
+import ./estimator { Report, SiteReport }
 import ./helpers { probe_datagram }
+import ./train { Reason }
 
 with scenarios
 
@@ -119,9 +121,9 @@ test "only a padded query gets a reply" {
 }
 
 // Sends a query to one of the machine's addresses, and returns where the reply came from.
-fn source_of_reply(host: Host) -> Text {
+fn source_of_reply(host: Host, text: Str) -> Text {
   :ok(socket) = Udp.connect(host, 8090) else panic("there's no socket")
-  expect Udp.write(socket, "QUERY".pad_end(512)) is :sent
+  expect Udp.write(socket, text.pad_end(512)) is :sent
   var reply = List<u8>()
   :ok(_, source) = tasks.limit_waits(1s, () => Udp.receive(socket, edit reply, 512))
     else panic("the query got no reply")
@@ -130,17 +132,19 @@ fn source_of_reply(host: Host) -> Text {
 
 // A real client's connected socket drops a reply from any other address. A simulated one doesn't.
 test "on every IPv4 address, each reply comes from the address that was asked" {
+  text = each("QUERY", "SITE")
   scenarios.run(main, settings: ["--listen", "0.0.0.0:8090"], () => {
     hosts: List<Host> = ["127.0.0.1", "192.0.2.7", "198.51.100.7"]
-    expect tasks.map(hosts, source_of_reply)
+    expect tasks.map(hosts, host => source_of_reply(host, text))
       == ["127.0.0.1:8090", "192.0.2.7:8090", "198.51.100.7:8090"]
   })
 }
 
 test "on every IPv6 and IPv4 address, each reply comes from the address that was asked" {
+  text = each("QUERY", "SITE")
   scenarios.run(main, settings: ["--listen", "[::]:8090"], () => {
     hosts: List<Host> = ["::1", "2001:db8::7", "192.0.2.7"]
-    expect tasks.map(hosts, source_of_reply)
+    expect tasks.map(hosts, host => source_of_reply(host, text))
       == ["[::1]:8090", "[2001:db8::7]:8090", "192.0.2.7:8090"]
   })
 }
@@ -267,6 +271,123 @@ test "a change of date doesn't move a train's deadline" {
     expect query().open == 1
     wait(1s)
     expect query().rejected.get("lost") == 1
+  })
+}
+
+const site_a: Host = "192.0.2.1"
+const site_b: Host = "192.0.2.2"
+const site_c: Host = "192.0.2.3"
+
+// Sends a pair of 1,250-byte probes. They measure 10 Mbit/s if they're 1 ms apart, and 1 at 10 ms.
+fn send_from(site: Host, id: u64, gap: Duration, sequences: [u16] = [0, 1], port: net.Port = 4000) {
+  socket = net.listen_udp(site, port) catch e { panic("there's no socket: {e}") }
+  for place, sequence in sequences {
+    if place > 0 { _ = tasks.sleep(gap) }
+    expect Udp.send(socket, "127.0.0.1", 8090, probe_datagram(id, sequence, 2, 1250)) is :sent
+  }
+}
+
+// A scene's network only delivers to its own machines, so this returns the reply as it was sent.
+fn ask_from(site: Host, text: Str) -> Text {
+  earlier = Datagrams.reply_from.calls.size
+  socket = net.listen_udp(site, 5000) catch e { panic("there's no socket: {e}") }
+  expect Udp.send(socket, "127.0.0.1", 8090, text.pad_end(512)) is :sent
+  wait(1ms)
+  expect Datagrams.reply_from.calls.size == earlier + 1
+  reply = Datagrams.reply_from.calls[earlier].args
+  expect reply.to.endpoint() == addr.parse_endpoint("{site}:5000")
+  reply.bytes.utf8_lossy()
+}
+
+fn site_report(reply: Str) -> SiteReport {
+  json.try_decode<SiteReport>(reply) else panic("the site query got no report")
+}
+
+// Unlike `ask`, this lets no time pass.
+fn query_site(site: Str) -> SiteReport {
+  socket = new_sender()
+  expect Udp.write(socket, "SITE {site}".pad_end(512)) is :sent
+  var reply = List<u8>()
+  expect tasks.limit_waits(1s, () => Udp.receive(socket, edit reply, 512)) is :ok(_, _)
+  site_report(reply.utf8_lossy())
+}
+
+// The report on a site that isn't kept, and has no open train.
+fn blank_report(site: Str, min_trains: Int) -> SiteReport {
+  SiteReport {
+    site,
+    capacity_bps: none,
+    accepted: 0,
+    recent: 0,
+    coarse: 0,
+    min_trains,
+    open: 0,
+    rejected: Map.of(Reason.all, reason => (reason.name, 0)),
+  }
+}
+
+test "each site has its own figure and counts, and QUERY covers them all" {
+  with_server("--min-trains 2", () => {
+    send_from(site_a, 1, 1ms, port: 4001)
+    send_from(site_a, 2, 1ms, port: 4002)
+    for id in 3..=5 { send_from(site_b, u64(id), 10ms) }
+    all = query()
+    expect all.capacity_bps == 1_000_000 and all.accepted == 5
+    reply_about_a = `{"site":"192.0.2.1","capacity_bps":10000000,"accepted":2,"recent":2,`
+      + `"coarse":0,"min_trains":2,"open":0,"rejected":{"mismatched":0,"duplicated":0,"lost":0,`
+      + `"reordered":0,"untimed":0,"outlier_gap":0,"crowded_out":0}}`
+      + "\n"
+    expect ask_from(site_b, "SITE 192.0.2.1") == reply_about_a
+    own = site_report(ask_from(site_b, "SITE"))
+    expect own.site == "192.0.2.2" and own.capacity_bps == 1_000_000 and own.accepted == 3
+    log = server_log(0).join("\n")
+    expect log.count("site figure") == 3
+    expect log.count(`site figure site="192.0.2.1" capacity_bps=10000000`) == 1
+    expect log.count(`site figure site="192.0.2.2" capacity_bps=1000000`) == 2
+
+    send_from(site_c, 6, 1ms, [0])
+    expect query_site(site_c) == SiteReport { ..blank_report(site_c, min_trains: 2), open: 1 }
+    wait(6s)
+    send_from(site_c, 7, 1ms)
+    send_from(site_c, 8, 1ms, [1, 0])
+    c = query_site(site_c)
+    expect c.capacity_bps is none and c.accepted == 1 and c.recent == 1 and c.open == 0
+    expect c.rejected.get("lost") == 1 and c.rejected.get("reordered") == 1
+    expect ask_from(site_b, "SITE 192.0.2.1") == reply_about_a
+  })
+}
+
+test "an IPv4 address and its mapped form are one site" {
+  scenarios.run(main, settings: ["--listen", "[::]:8090"], () => {
+    send_from(site_a, 1, 1ms)
+    for text in ["SITE 192.0.2.1", "SITE ::ffff:192.0.2.1", "SITE"] {
+      report = site_report(ask_from(site_a, text))
+      expect report.site == "192.0.2.1" and report.accepted == 1
+    }
+
+    expect site_report(ask("SITE 2001:DB8:0:0:0:0:0:1".pad_end(512, '\0')))
+      == blank_report("2001:db8::1", min_trains: 5)
+  })
+}
+
+test "an IPv6 site is written in its standard short form" {
+  with_server(() => {
+    expect query_site("2001:db8:0:0:1:0:0:1").site == "2001:db8::1:0:0:1"
+    expect query_site("2001:0:0:1:0:0:0:1").site == "2001:0:0:1::1"
+    expect query_site("2001:db8::1:1:1:1:1").site == "2001:db8:0:1:1:1:1:1"
+    expect query_site("0:0:0:0:0:0:0:0").site == "::"
+  })
+}
+
+test "a site query that's short or malformed gets no reply, and is counted" {
+  with_server(() => {
+    expect ask("SITE".pad_end(511)) == ""
+    for text in ["SITE 192.0.2.1:9000", "SITE 192.0.2.256", "SITE192.0.2.1", "SITE 192.0.2.1 x"] {
+      expect ask(text.pad_end(512)) == ""
+    }
+
+    _ = query_site(site_a)
+    expect query().ignored_datagrams == 5
   })
 }
 

@@ -4,10 +4,13 @@ import sockets
 import tasks
 import ./estimator
 import ./grouping { Probe, TrainKey }
+import ./sites { SiteAddress }
 import ./train { Arrival }
-import ./wire { ProbeHeader }
+import ./wire { ProbeHeader, Topic }
 
 const max_datagram_size = 65_535
+
+data Query { topic: Topic, received: sockets.Received }
 
 // Has the kernel stamp each datagram as it arrives. A clock that was read here would measure how
 // fast this program empties the socket, and not the link. Returns false if the system can't.
@@ -43,7 +46,7 @@ fn stamped_probe(header: ProbeHeader, received: sockets.Received) -> Probe {
 
 // Submits probes until a query comes, and returns it. They're submitted one at a time, because a
 // task for each could reorder them.
-fn receive_until_query(socket: net.Socket) -> tasks.Next<sockets.Received> {
+fn receive_until_query(socket: net.Socket) -> tasks.Next<Query> {
   // No datagram is too long to be read, since UDP carries 65,527 bytes at most.
   claim before Datagrams.receive(_, into, limit) { into.is_empty() and limit >= 65_527 }
 
@@ -55,9 +58,9 @@ fn receive_until_query(socket: net.Socket) -> tasks.Next<sockets.Received> {
   }
 
   claim if succeeds and result is :ok(query) {
-    last wire.parse returned some(:query)
+    last wire.parse returned some(:query(topic))
       and last Datagrams.receive returned :ok(received)
-      and query == received
+      and query == Query { topic, received }
   }
 
   var bytes = List<u8>()
@@ -65,34 +68,60 @@ fn receive_until_query(socket: net.Socket) -> tasks.Next<sockets.Received> {
     bytes.clear()
     :ok(received) = Datagrams.receive(socket, edit bytes, max_datagram_size) else return :done
     match wire.parse(bytes) {
-      some(:query) => return :ok(received)
+      some(:query(topic)) => return :ok(Query { topic, received })
       some(:probe(header)) => estimator.submit(stamped_probe(header, received))
       none => estimator.count_unreadable()
     }
   }
 }
 
-// A client that gets no reply asks again, as it must when the network loses one.
-fn answer_query(socket: net.Socket, query: sockets.Received) {
-  claim never uses network except [Datagrams.reply_from]
-  claim Datagrams.reply_from.calls.size <= 1
-  claim before Datagrams.reply_from(_, to, from, bytes) {
-    to == query.sender and from == query.sent_to and bytes.size <= 512
-  }
+fn site_of_sender(received: sockets.Received) -> SiteAddress {
+  sender = received.sender.endpoint() else panic("a UDP sender has an address")
+  sender.address.unmapped()
+}
 
-  // What's sent is the estimator's report.
+// Fails if the estimator has stopped.
+fn reply_to(query: Query) -> wire.Reply {
+  // The reply is the estimator's report.
   claim before wire.encode_report(report) {
     last estimator.query returned answer and identical(report, answer)
   }
 
-  claim before Datagrams.reply_from(_, _, _, bytes) {
-    last wire.encode_report returned reply and bytes == reply.bytes
+  claim before wire.encode_site_report(report) {
+    last estimator.query_site returned answer and identical(report, answer)
   }
 
-  report = estimator.query() catch _ { return }  // The responder is stopping.
+  claim if succeeds {
+    if query.topic is :all_senders {
+      last wire.encode_report returned reply and result == reply
+    } else {
+      last wire.encode_site_report returned reply and result == reply
+    }
+  }
+
+  match query.topic {
+    :all_senders => wire.encode_report(estimator.query())
+    :own_site => wire.encode_site_report(estimator.query_site(site_of_sender(query.received)))
+    :site(site) => wire.encode_site_report(estimator.query_site(site))
+  }
+}
+
+// A client that gets no reply asks again, as it must when the network loses one.
+fn answer_query(socket: net.Socket, query: Query) {
+  claim never uses network except [Datagrams.reply_from]
+  claim Datagrams.reply_from.calls.size <= 1
+  claim before Datagrams.reply_from(_, to, from, bytes) {
+    to == query.received.sender and from == query.received.sent_to and bytes.size <= 512
+  }
+
+  claim before Datagrams.reply_from(_, _, _, bytes) {
+    last reply_to(query) returned reply and bytes == reply.bytes
+  }
+
+  reply = reply_to(query) catch _ { return }  // The responder is stopping.
 
   // Udp.reply would let the system pick the source, since the query came by Datagrams.receive.
-  _ = Datagrams.reply_from(socket, query.sender, query.sent_to, wire.encode_report(report))
+  _ = Datagrams.reply_from(socket, query.received.sender, query.received.sent_to, reply)
 }
 
 // Each query has a task of its own, so a reply that has to wait doesn't hold up the datagrams
@@ -108,7 +137,7 @@ pub fn serve(socket: net.Socket) -> Bool {
     }
   }
 
-  tasks.workers<sockets.Received>(
+  tasks.workers<Query>(
     limits: tasks.request_limits,
     () => receive_until_query(socket) catch _ { :done },  // The responder is stopping.
     query => answer_query(socket, query),

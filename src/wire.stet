@@ -1,6 +1,8 @@
 // The datagrams that the responder reads and writes. README.md has their layout.
+import addr
 import json
-import ./estimator { Report }
+import ./estimator { Report, SiteReport }
+import ./sites { SiteAddress }
 import ./train { ProbeCount }
 
 // A sender's address can be forged, so a query has to be padded to the size of the longest reply.
@@ -8,11 +10,15 @@ const min_query_size = 512
 
 pub data ProbeHeader { train_id: u64, sequence: u16, count: ProbeCount } where sequence < count
 
-pub type Message = probe(ProbeHeader) | query
+// What a query asks about.
+pub type Topic = all_senders | own_site | site(SiteAddress)
+
+pub type Message = probe(ProbeHeader) | query(Topic)
 
 pub fn parse(datagram: [u8]) -> Message? {
   claim never panics
-  claim (result is some(:query)) == (datagram.starts_with("QUERY") and datagram.size >= 512)
+  claim (result is some(:query(:all_senders)))
+    == (datagram.starts_with("QUERY") and datagram.size >= 512)
   claim (result is some(:probe(_)))
     == (datagram.starts_with("PROB")
       and datagram.size >= 16
@@ -24,7 +30,11 @@ pub fn parse(datagram: [u8]) -> Message? {
       and header.count == big_endian(datagram[14..16])
   }
 
-  if datagram.starts_with("QUERY") and datagram.size >= min_query_size { return :query }
+  if datagram.size >= min_query_size {
+    if datagram.starts_with("QUERY") { return :query(:all_senders) }
+    if datagram.strip_prefix("SITE") is some(rest) { return :query(try parse_site(rest)) }
+  }
+
   if not datagram.starts_with("PROB") { return none }
   train_id = try datagram.be64(4)
   sequence = try datagram.be16(12)
@@ -32,7 +42,16 @@ pub fn parse(datagram: [u8]) -> Message? {
   if sequence < count { :probe(ProbeHeader { train_id, sequence, count }) } else { none }
 }
 
+// Reads what follows `SITE`.
+fn parse_site(rest: [u8]) -> Topic? {
+  last = rest.find_last_where(byte => byte != ' ' and byte != 0) else return :own_site
+  address = try addr.parse(try rest[..last + 1].strip_prefix(" "))
+  :site(address.unmapped())
+}
+
 // A proof can't see how long JSON is, so each reply's size is checked as it's made.
 pub type Reply = Text where it.size <= min_query_size
 
 pub fn encode_report(report: Report) -> Reply { "{json.encode(report)}\n" }
+
+pub fn encode_site_report(report: SiteReport) -> Reply { "{json.encode(report)}\n" }

@@ -1,4 +1,4 @@
-import ./helpers { probe_datagram }
+import ./helpers { probe_datagram, site }
 import ./train { Reason }
 
 test "a probe's fields are big-endian, and what follows them is padding" {
@@ -15,6 +15,65 @@ test "a probe that's cut short, or whose numbers can't be right, is unreadable" 
   for count in [u16(0), 1, 1025, 65_535] { expect parse(probe_datagram(1, 0, count)) is none }
   expect parse(probe_datagram(1, 2, 2)) is none
   expect parse(probe_datagram(1, 0, 2).replace("PROB", "prob")) is none
+}
+
+fn padded(text: Str, padding: u8 = ' ', size: Size = 512) -> List<u8> {
+  var bytes = copy text.bytes
+  bytes.grow_to(size, padding)
+  bytes
+}
+
+test "a site query names its site in any standard spelling, or else means the asker's" {
+  (text, topic) = each(
+    ("SITE", Topic.own_site),
+    ("SITE ", Topic.own_site),
+    ("SITE 192.0.2.1", Topic.site(site("192.0.2.1"))),
+    ("SITE 192.0.2.1 \0 ", Topic.site(site("192.0.2.1"))),
+    ("SITE ::ffff:192.0.2.1", Topic.site(site("192.0.2.1"))),
+    ("SITE 0:0:0:0:0:FFFF:C000:0201", Topic.site(site("192.0.2.1"))),
+    ("SITE 2001:0DB8:0000:0000:0000:0000:0000:0001", Topic.site(site("2001:db8::1"))),
+    ("SITE 64:ff9b::192.0.2.1", Topic.site(site("64:ff9b::c000:201"))),
+    ("SITE ::", Topic.site(site("::"))),
+  )
+  expect parse(padded(text, each(' ', 0), each(512, 65_527))) == :query(topic)
+  expect parse(padded(text, size: 511)) is none
+}
+
+test "anything else that begins with SITE is unreadable" {
+  text = each(
+    "SITES",
+    "SITE  192.0.2.1",
+    "SITE\0192.0.2.1",
+    "SITE 192.0.2.1\n",
+    "SITE 192.0.2.1\0x",
+    "SITE 192.0.2",
+    "SITE 192.0.2.01",
+    "SITE [2001:db8::1]",
+    "SITE fe80::1%eth0",
+    "SITE".pad_end(600) + "x",
+    "SITE 192.0.2.1".pad_end(600) + "x",
+  )
+  expect parse(padded(text, each(' ', 0), size: 700)) is none
+}
+
+test "any address can be asked about, as a reply writes it" (address: addr.Addr) {
+  expect parse(padded("SITE {address}")) == :query(:site(address.unmapped()))
+}
+
+test "the longest site report is no larger than the shortest query" {
+  most = Int.max_value()
+  report = SiteReport {
+    site: "ffff:ffff:ffff:ffff:ffff:ffff:ffff:ffff",
+    capacity_bps: most,
+    accepted: most,
+    recent: most,
+    coarse: most,
+    min_trains: most,
+    open: most,
+    rejected: Map.of(Reason.all, reason => (reason.name, most)),
+  }
+
+  expect encode_site_report(report).size <= min_query_size
 }
 
 test "the longest report is no larger than the shortest query" {
