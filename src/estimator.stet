@@ -14,6 +14,7 @@ pub data Settings {
   window: TrainCount,
   gap_multiple: GapMultiple,
   train_timeout: Duration,
+  site_age: Duration,
 }
 
 pub data Report {
@@ -78,7 +79,8 @@ pub fn query_site(site: SiteAddress) -> SiteReport {
 }
 
 // Serves the inbox until it's canceled. It also wakes at each open train's deadline, so that a loss
-// is logged even if nothing else arrives.
+// is logged even if nothing else arrives, and as each site's train ages out, so that those don't
+// pile up for one request to clear.
 pub fn run(settings: Settings) {
   claim before State.expire(state, _) { state.follows(settings) }
   claim before State.handle(state, _, _) { state.follows(settings) }
@@ -105,11 +107,14 @@ pub fn run(settings: Settings) {
   var state = State {
     trains: Trains.new(settings.gap_multiple, settings.train_timeout),
     results: Results.new(settings.min_trains, settings.window),
-    sites: Sites.new(settings.min_trains, settings.window),
+    sites: Sites.new(settings.min_trains, settings.window, settings.site_age),
   }
 
   while not tasks.is_canceled() {
-    deadline = state.trains.next_deadline() else MonotonicTime.distant_future()
+    deadline = min(
+      state.trains.next_deadline() else MonotonicTime.distant_future(),
+      state.sites.next_deadline() else MonotonicTime.distant_future(),
+    )
     call = tasks.limit_waits(deadline - Clock.monotonic(), () => mailbox.receive(Inbox))
     now = Clock.monotonic()
     state.expire(now)
@@ -139,6 +144,7 @@ fn State.expire(edit self, now: MonotonicTime) {
     last Trains.expire_one returned some(judgment) and verdict == judgment.verdict
   }
 
+  @sites.advance(now)
   while @trains.expire_one(now) is some(judgment) { record(edit @results, edit @sites, judgment) }
 }
 

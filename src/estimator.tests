@@ -1,13 +1,13 @@
 import concurrency_check { Call, Timing }
 import system { FakeLog }
-import ./helpers { key, probe }
+import ./helpers { key, probe, site }
 import ./train { Arrival }
 import ./wire
 
 with Inbox = mailbox.new(), Log = FakeLog.new()
 
 fn with_estimator<R>(min_trains: TrainCount = 2, window: TrainCount = 10, f: fn() -> R) -> R {
-  settings = Settings { min_trains, window, gap_multiple: 3, train_timeout: 5s }
+  settings = Settings { min_trains, window, gap_multiple: 3, train_timeout: 5s, site_age: 10m }
   tasks.cancel_when(f, () => run(settings))
 }
 
@@ -151,6 +151,31 @@ test "a coarse train isn't mistaken for another with the same estimate" {
   with_estimator(min_trains: 1, window: 2, () => {
     expect readings_after([(1250, 100), (625, 50), (1250, 100), (1250, 100)])
       == [(100_000_000, 0), (100_000_000, 1), (100_000_000, 1), (100_000_000, 0)]
+  })
+}
+
+fn submit_pair(from: Str, id: Int, gap_us: Int) {
+  for sequence in [u16(0), 1] {
+    arrival = Arrival { sequence, count: 2, size: 1250, time: 1000 * gap_us * sequence }
+    submit(Probe { train: key(id, "{from}:4000"), arrival })
+  }
+}
+
+test "a site's coarse train stays in its own window, until it ages out" {
+  with_estimator(min_trains: 1, window: 2, () => {
+    submit_pair("192.0.2.1", 1, gap_us: 50)
+    for id in 2..=4 { submit_pair("192.0.2.2", id, gap_us: 10_000) }
+    a = query_site(site("192.0.2.1"))
+    expect a.capacity_bps == 200_000_000 and a.recent == 1 and a.coarse == 1
+    b = query_site(site("192.0.2.2"))
+    expect b.accepted == 3 and b.recent == 2
+    expect query().coarse == 0
+
+    logged = Log.lines.size
+    _ = tasks.sleep(10m)
+    expect query_site(site("192.0.2.1"))
+      == SiteReport { ..a, capacity_bps: none, accepted: 1, recent: 0, coarse: 0 }
+    expect Log.lines.size == logged
   })
 }
 

@@ -27,9 +27,11 @@ data Options is cli.Cli {
   window: TrainCount = 1000,      // how many of the latest accepted trains the median is of
   gap_multiple: GapMultiple = 3,  // reject a train with a gap beyond this many median gaps
   train_timeout: Duration = 5s,   // how long a train has to arrive, from its first probe
+  site_age: Duration = 10m,       // how long an accepted train counts toward its site's figure
 }
   where min_trains <= window, "--min-trains is above --window",
-    train_timeout > 0s, "--train-timeout has to be more than 0s"
+    train_timeout > 0s, "--train-timeout has to be more than 0s",
+    site_age > 0s, "--site-age has to be more than 0s"
 
 fn Options.settings(self) -> Settings {
   Settings {
@@ -37,6 +39,7 @@ fn Options.settings(self) -> Settings {
     window: @window,
     gap_multiple: @gap_multiple,
     train_timeout: @train_timeout,
+    site_age: @site_age,
   }
 }
 
@@ -48,6 +51,7 @@ fn main() -> u8 {
         and settings.window == options.window
         and settings.gap_multiple == options.gap_multiple
         and settings.train_timeout == options.train_timeout
+        and settings.site_age == options.site_age
     }
   }
 

@@ -357,6 +357,48 @@ test "each site has its own figure and counts, and QUERY covers them all" {
   })
 }
 
+fn wait_until(time: MonotonicTime) { wait(time - Clock.monotonic()) }
+
+// Returns a site's figure and `recent` at a given time.
+fn reading_at(time: MonotonicTime, site: Str) -> (Int?, Int) {
+  wait_until(time)
+  report = query_site(site)
+  (report.capacity_bps, report.recent)
+}
+
+test "a site's figure changes, and goes back to null, as its trains age out" {
+  with_server("--min-trains 2 --site-age 10s", () => {
+    start = Clock.monotonic() + 1s
+    for id, (accepted_at, gap) in [(0s, 10ms), (1s, 10ms), (6s, 1ms), (7s, 1ms)] {
+      wait_until(start + accepted_at - gap)
+      send_from(site_a, u64(id), gap)
+    }
+
+    expect reading_at(start + 9s, site_a) == (1_000_000, 4)
+    expect reading_at(start + 10s - 1ms, site_a) == (1_000_000, 4)
+    expect reading_at(start + 10s, site_a) == (10_000_000, 3)
+    wait_until(start + 15s)
+    send_from(site_a, 4, 1ms, [1, 0])
+    expect reading_at(start + 16s, site_a) == (none, 1)
+    expect reading_at(start + 17s, site_a) == (none, 0)
+    report = query_site(site_a)
+    expect report.accepted == 4 and report.rejected.get("reordered") == 1
+    expect query().capacity_bps == 1_000_000
+  })
+}
+
+test "by default a train is recent for ten minutes, whatever the date does" {
+  change = each(-1h, 0s, 1h)
+  with_server("--min-trains 1", () => {
+    send_from(site_a, 1, 1ms)
+    accepted_at = Clock.monotonic()
+    expect query_site(site_a).recent == 1
+    move_clock(change)
+    expect reading_at(accepted_at + 10m - 1ms, site_a) == (10_000_000, 1)
+    expect reading_at(accepted_at + 10m, site_a) == (none, 0)
+  })
+}
+
 test "an IPv4 address and its mapped form are one site" {
   scenarios.run(main, settings: ["--listen", "[::]:8090"], () => {
     send_from(site_a, 1, 1ms)
@@ -399,6 +441,7 @@ test "an option that makes no sense is refused by name" {
     "--window 100001",
     "--gap-multiple 0.99",
     "--train-timeout 0s",
+    "--site-age 0s",
   )
   scenarios.run(main, autostart: false, () => {
     result = run_command("--listen 127.0.0.1:8090 {option}")

@@ -1,5 +1,6 @@
 // What each site's judged trains add up to: its own counts, and its own figure.
 import addr
+import sorted { SortedMap }
 import ./results { TrainCount }
 import ./train { BitsPerSecond, Measurement, Reason, Verdict }
 import ./window { Window }
@@ -8,22 +9,48 @@ import ./window { Window }
 pub type SiteAddress = addr.Addr where it == it.unmapped()
 
 // The counts are since the site was added.
-type Site { accepted: Size = 0, rejected: Map<Reason, Int> = Map(), recent: Window = Window.new() }
+type Site {
+  // How many trains had been judged, from all sites, before the one that added this site or was its
+  // latest accepted one. No two sites have the same.
+  turn: Size,
+  accepted: Size = 0,
+  rejected: Map<Reason, Int> = Map(),
+  recent: Window = Window.new(),
 
-fn Site.accept(edit self, measurement: Measurement, window: TrainCount) {
-  if @recent.size() == window { @recent.drop_oldest() }
+  // When each of the recent trains was accepted.
+  accepted_at: Deque<MonotonicTime> = Deque(),
+}
+
+fn Site.accept(edit self, measurement: Measurement, now: MonotonicTime, window: TrainCount) {
+  if @recent.size() == window { @drop_oldest() }
   @recent.push(measurement)
+  @accepted_at.push_back(now)
   @accepted += 1
+}
+
+fn Site.drop_oldest(edit self) {
+  @recent.drop_oldest()
+  @accepted_at.pop_front()
 }
 
 pub type Sites {
   pub readonly min_trains: TrainCount,
   pub readonly window: TrainCount,
+  pub readonly max_age: Duration,
+
+  // The time that they've been brought up to.
+  pub readonly now: MonotonicTime = MonotonicTime.distant_past(),
+  judged: Size = 0,
   kept: Map<SiteAddress, Site> = Map(),
+
+  // The sites that have a recent train, by when their oldest was accepted, and then by their turns.
+  by_age: SortedMap<(MonotonicTime, Int), SiteAddress> = SortedMap.new(),
 }
 
-pub fn Sites.new(min_trains: TrainCount, window: TrainCount) -> Sites {
-  Sites { min_trains, window }
+pub fn Sites.new(min_trains: TrainCount, window: TrainCount, max_age: Duration) -> Sites {
+  require max_age > 0s
+
+  Sites { min_trains, window, max_age }
 }
 
 pub fn Sites.figure(self, address: SiteAddress) -> BitsPerSecond? {
@@ -41,10 +68,48 @@ pub fn Sites.rejected_for(self, address: SiteAddress, reason: Reason) -> Int {
   @kept.get(address)?.rejected.get(reason) else 0
 }
 
+// When the next train will age out.
+pub fn Sites.next_deadline(self) -> MonotonicTime? { (try @by_age.first()).key.0 + @max_age }
+
+// Drops the trains that have aged out by `now`.
+pub fn Sites.advance(edit self, now: MonotonicTime) {
+  require now >= @now
+
+  while @by_age.first() is some(oldest) and now - oldest.key.0 >= @max_age {
+    address = oldest.value
+    var site = @remove(address)
+    site.drop_oldest()
+    @insert(address, site)
+  }
+
+  @now = now
+}
+
+// Counts a train that was judged at the time of the last `advance`.
 pub fn Sites.record(edit self, address: SiteAddress, verdict: Verdict) {
-  edit site = @kept.get_or_insert(address, Site {})
+  turn = @judged
+  @judged += 1
+  var site = if @kept.has(address) { @remove(address) } else { Site { turn } }
   match verdict {
     :rejected(reason) => site.rejected.get_or_insert(reason, 0) += 1
-    :accepted(measurement) => site.accept(measurement, @window)
+    :accepted(measurement) => {
+      site.accept(measurement, @now, @window)
+      site.turn = turn
+    }
   }
+
+  @insert(address, site)
+}
+
+// A site is taken out while it's changed, and then put back, so that it's listed in the right
+// place.
+fn Sites.remove(edit self, address: SiteAddress) -> Site {
+  site = @kept.swap_remove(address) else panic("only a site that's kept is removed")
+  if site.accepted_at.first() is some(oldest) { _ = @by_age.remove((oldest, site.turn)) }
+  site
+}
+
+fn Sites.insert(edit self, address: SiteAddress, take site: Site) {
+  if site.accepted_at.first() is some(oldest) { _ = @by_age.put((oldest, site.turn), address) }
+  @kept[address] = site
 }

@@ -2,31 +2,38 @@ import sim
 import ./helpers { accepted, site }
 
 // A slow version of the rules in README.md.
-data ModelSite { address: SiteAddress, verdicts: List<Verdict> = [] }
-data Model { min_trains: Int, window: Int, kept: List<ModelSite> = [] }
+data ModelSite { address: SiteAddress, judged: List<(Verdict, MonotonicTime)> }
 
-fn Model.verdicts_of(self, address: SiteAddress) -> List<Verdict> {
-  @kept.first_where(each => each.address == address)?.verdicts else []
+data Model {
+  min_trains: Int,
+  window: Int,
+  max_age: Duration,
+  now: MonotonicTime,
+  kept: List<ModelSite> = [],
 }
 
-fn Model.accepted_of(self, address: SiteAddress) -> List<Measurement> {
-  @verdicts_of(address).filter_map(verdict => {
-    if verdict is :accepted(measurement) { some(measurement) } else { none }
+fn Model.judged_of(self, address: SiteAddress) -> List<(Verdict, MonotonicTime)> {
+  @kept.first_where(each => each.address == address)?.judged else []
+}
+
+fn Model.accepted_of(self, address: SiteAddress) -> List<(Measurement, MonotonicTime)> {
+  @judged_of(address).filter_map(((verdict, time)) => {
+    if verdict is :accepted(measurement) { some((measurement, time)) } else { none }
   })
 }
 
 fn Model.recent_of(self, address: SiteAddress) -> List<Measurement> {
   trains = @accepted_of(address)
-  copy trains.last_items(@window)
+  trains.last_items(@window).filter(train => @now - train.1 < @max_age).map(train => train.0)
 }
 
 fn Model.record(edit self, address: SiteAddress, verdict: Verdict) {
   if edit @kept.first_where(each => each.address == address) is some(kept) {
-    kept.verdicts.push(verdict)
+    kept.judged.push((verdict, @now))
     return
   }
 
-  @kept.push(ModelSite { address, verdicts: [verdict] })
+  @kept.push(ModelSite { address, judged: [(verdict, @now)] })
 }
 
 fn Model.check(self, sites: Sites, address: SiteAddress) {
@@ -41,7 +48,7 @@ fn Model.check(self, sites: Sites, address: SiteAddress) {
   expect sites.accepted(address) == @accepted_of(address).size
   expect sites.recent(address) == recent.size
   expect sites.coarse(address) == recent.count(measurement => measurement.spread_ns < 100_000)
-  verdicts = @verdicts_of(address)
+  verdicts = @judged_of(address).map(each => each.0)
   for reason in Reason.all {
     expect sites.rejected_for(address, reason) == verdicts.count(each => each == :rejected(reason))
   }
@@ -56,12 +63,43 @@ type SmallCount = Int where 1 <= it <= 4
 
 test "the sites agree with a plain list" (min_trains: SmallCount, window: SmallCount) {
   addresses = ["192.0.2.1", "192.0.2.2", "192.0.2.3", "::192.0.2.1", "2001:db8::1"].map(site)
-  var sites = Sites.new(min_trains, window), model = Model { min_trains, window }
+  var sites = Sites.new(min_trains, window, max_age: 10s)
+  var model = Model { min_trains, window, max_age: 10s, now: Clock.monotonic() }
   for _ in 0..100 {
+    if Sim.below(4) == 0 {
+      model.now += sim.one_of([1us, 1s, 1s, 2s, 5s, 10s - 1us, 10s])
+    }
+
+    sites.advance(model.now)
+    for address in addresses { model.check(sites, address) }
     sender = sim.one_of(addresses)
     verdict = draw_verdict()
     sites.record(sender, verdict)
     model.record(sender, verdict)
     for address in addresses { model.check(sites, address) }
   }
+}
+
+test "the next deadline is when the oldest recent train of any site ages out" {
+  var sites = Sites.new(min_trains: 1, window: 2, max_age: 10s)
+  start = Clock.monotonic()
+  for second, sender in ["192.0.2.1", "192.0.2.2", "192.0.2.1", "192.0.2.1"] {
+    sites.advance(start + 1s * second)
+    sites.record(site(sender), accepted(10))
+  }
+
+  for deadline in [11s, 12s, 13s] {
+    expect sites.next_deadline() == start + deadline
+    sites.advance(start + deadline)
+  }
+
+  expect sites.next_deadline() is none
+}
+
+test "a train stays recent under the longest age" {
+  var sites = Sites.new(min_trains: 1, window: 1, max_age: Duration.from_ms(Int.max_value()))
+  sites.advance(Clock.monotonic())
+  sites.record(site("192.0.2.1"), accepted(10))
+  sites.advance(Clock.monotonic() + 24h * 365 * 100)
+  expect sites.figure(site("192.0.2.1")) == 10
 }
