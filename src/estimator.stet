@@ -6,7 +6,7 @@ import tasks
 import server/mailbox
 import ./grouping { Judgment, Probe, Trains }
 import ./results { Results, TrainCount }
-import ./sites { SiteAddress, Sites }
+import ./sites { SiteAddress, SiteCount, Sites }
 import ./train { BitsPerSecond, GapMultiple, Reason }
 
 pub data Settings {
@@ -15,6 +15,7 @@ pub data Settings {
   gap_multiple: GapMultiple,
   train_timeout: Duration,
   site_age: Duration,
+  max_sites: SiteCount,
 }
 
 pub data Report {
@@ -107,7 +108,7 @@ pub fn run(settings: Settings) {
   var state = State {
     trains: Trains.new(settings.gap_multiple, settings.train_timeout),
     results: Results.new(settings.min_trains, settings.window),
-    sites: Sites.new(settings.min_trains, settings.window, settings.site_age),
+    sites: Sites.new(settings.min_trains, settings.window, settings.site_age, settings.max_sites),
   }
 
   while not tasks.is_canceled() {

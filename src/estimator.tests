@@ -7,7 +7,15 @@ import ./wire
 with Inbox = mailbox.new(), Log = FakeLog.new()
 
 fn with_estimator<R>(min_trains: TrainCount = 2, window: TrainCount = 10, f: fn() -> R) -> R {
-  settings = Settings { min_trains, window, gap_multiple: 3, train_timeout: 5s, site_age: 10m }
+  settings = Settings {
+    min_trains,
+    window,
+    gap_multiple: 3,
+    train_timeout: 5s,
+    site_age: 10m,
+    max_sites: 1000,
+  }
+
   tasks.cancel_when(f, () => run(settings))
 }
 

@@ -7,6 +7,7 @@ import server/mailbox
 import ./estimator { Inbox, Settings }
 import ./responder
 import ./results { TrainCount }
+import ./sites { SiteCount }
 import ./train { GapMultiple }
 
 // Nothing is ever sent but the reply to a query, so the responder can't be used to flood anyone.
@@ -28,6 +29,7 @@ data Options is cli.Cli {
   gap_multiple: GapMultiple = 3,  // reject a train with a gap beyond this many median gaps
   train_timeout: Duration = 5s,   // how long a train has to arrive, from its first probe
   site_age: Duration = 10m,       // how long an accepted train counts toward its site's figure
+  max_sites: SiteCount = 1000,    // how many sites to keep
 }
   where min_trains <= window, "--min-trains is above --window",
     train_timeout > 0s, "--train-timeout has to be more than 0s",
@@ -40,6 +42,7 @@ fn Options.settings(self) -> Settings {
     gap_multiple: @gap_multiple,
     train_timeout: @train_timeout,
     site_age: @site_age,
+    max_sites: @max_sites,
   }
 }
 
@@ -52,6 +55,7 @@ fn main() -> u8 {
         and settings.gap_multiple == options.gap_multiple
         and settings.train_timeout == options.train_timeout
         and settings.site_age == options.site_age
+        and settings.max_sites == options.max_sites
     }
   }
 

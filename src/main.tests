@@ -277,6 +277,7 @@ test "a change of date doesn't move a train's deadline" {
 const site_a: Host = "192.0.2.1"
 const site_b: Host = "192.0.2.2"
 const site_c: Host = "192.0.2.3"
+const site_d: Host = "192.0.2.4"
 
 // Sends a pair of 1,250-byte probes. They measure 10 Mbit/s if they're 1 ms apart, and 1 at 10 ms.
 fn send_from(site: Host, id: u64, gap: Duration, sequences: [u16] = [0, 1], port: net.Port = 4000) {
@@ -399,6 +400,70 @@ test "by default a train is recent for ten minutes, whatever the date does" {
   })
 }
 
+test "only an accepted train takes the place of a site that has a recent one" {
+  with_server("--min-trains 1 --max-sites 2", () => {
+    for id, site in [site_a, site_b, site_a] { send_from(site, u64(id), 1ms) }
+    before = [query_site(site_a), query_site(site_b)]
+    send_from(site_c, 3, 1ms, [1, 0])
+    expect [query_site(site_a), query_site(site_b)] == before
+    expect query_site(site_c) == blank_report(site_c, min_trains: 1)
+    expect query().rejected.get("reordered") == 1
+
+    expect query_site(site_b).accepted == 1
+    send_from(site_c, 4, 10ms)
+    expect query_site(site_b) == blank_report(site_b, min_trains: 1)
+    expect query_site(site_a).accepted == 2
+    c = query_site(site_c)
+    expect c.capacity_bps == 1_000_000 and c.accepted == 1 and c.rejected.get("reordered") == 0
+
+    send_from(site_b, 1, 1ms)
+    expect query_site(site_b) == blank_report(site_b, min_trains: 1)
+    all = query()
+    expect all.accepted == 4 and all.ignored_datagrams == 2
+  })
+}
+
+test "a rejected train takes the place of a site that has no recent one" {
+  with_server("--min-trains 1 --max-sites 2 --site-age 10s", () => {
+    send_from(site_a, 1, 1ms)
+    send_from(site_b, 2, 1ms, [1, 0])
+    send_from(site_c, 3, 1ms, [1, 0])
+    expect query_site(site_a).capacity_bps == 10_000_000
+    expect query_site(site_b).rejected.get("reordered") == 0
+    expect query_site(site_c).rejected.get("reordered") == 1
+
+    send_from(site_c, 4, 10ms)
+    wait(11s)
+    send_from(site_d, 5, 1ms, [1, 0])
+    expect query_site(site_a).accepted == 0
+    c = query_site(site_c)
+    expect c.accepted == 1 and c.rejected.get("reordered") == 1
+    expect query_site(site_d).rejected.get("reordered") == 1
+  })
+}
+
+test "a forgotten site's open train carries on, and adds it again" {
+  with_server("--min-trains 1 --max-sites 1", () => {
+    send_from(site_a, 1, 1ms)
+    send_from(site_a, 2, 0s, [0])
+    send_from(site_b, 3, 10ms)
+    expect query_site(site_a) == SiteReport { ..blank_report(site_a, min_trains: 1), open: 1 }
+    send_from(site_a, 2, 0s, [1])
+    a = query_site(site_a)
+    expect a.capacity_bps == 1_000_000 and a.accepted == 1 and a.open == 0
+  })
+}
+
+test "by default 1,000 sites are kept" {
+  set_time_limit(120s)
+  with_server(() => {
+    for n in 0..1000 { send_from(net.any_host("127.1.{n / 256}.{n % 256}"), 1, 1ms) }
+    expect query_site("127.1.0.0").accepted == 1
+    send_from(site_a, 1, 1ms)
+    expect query_site("127.1.0.0").accepted == 0 and query_site("127.1.0.1").accepted == 1
+  })
+}
+
 test "an IPv4 address and its mapped form are one site" {
   scenarios.run(main, settings: ["--listen", "[::]:8090"], () => {
     send_from(site_a, 1, 1ms)
@@ -442,6 +507,8 @@ test "an option that makes no sense is refused by name" {
     "--gap-multiple 0.99",
     "--train-timeout 0s",
     "--site-age 0s",
+    "--max-sites 0",
+    "--max-sites 100001",
   )
   scenarios.run(main, autostart: false, () => {
     result = run_command("--listen 127.0.0.1:8090 {option}")

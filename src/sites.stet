@@ -8,10 +8,11 @@ import ./window { Window }
 // An IPv4 address and its IPv4-mapped form are one site, which goes by the first.
 pub type SiteAddress = addr.Addr where it == it.unmapped()
 
+pub type SiteCount = Int where 1 <= it <= 100_000
+
 // The counts are since the site was added.
 type Site {
-  // How many trains had been judged, from all sites, before the one that added this site or was its
-  // latest accepted one. No two sites have the same.
+  // The serial number of its latest accepted train, or else of the train that added it.
   turn: Size,
   accepted: Size = 0,
   rejected: Map<Reason, Int> = Map(),
@@ -20,6 +21,9 @@ type Site {
   // When each of the recent trains was accepted.
   accepted_at: Deque<MonotonicTime> = Deque(),
 }
+
+// Its place in the line to be forgotten. Those with no accepted train come first.
+fn Site.place(self) -> (Bool, Int) { (@accepted > 0, @turn) }
 
 fn Site.accept(edit self, measurement: Measurement, now: MonotonicTime, window: TrainCount) {
   if @recent.size() == window { @drop_oldest() }
@@ -37,20 +41,31 @@ pub type Sites {
   pub readonly min_trains: TrainCount,
   pub readonly window: TrainCount,
   pub readonly max_age: Duration,
+  pub readonly max_sites: SiteCount,
 
   // The time that they've been brought up to.
   pub readonly now: MonotonicTime = MonotonicTime.distant_past(),
-  judged: Size = 0,
+
+  // How many trains have been counted for any site, which is also the next one's serial number.
+  counted: Size = 0,
   kept: Map<SiteAddress, Site> = Map(),
+
+  // Every site by its place, so the first is the next to be forgotten.
+  line: SortedMap<(Bool, Int), SiteAddress> = SortedMap.new(),
 
   // The sites that have a recent train, by when their oldest was accepted, and then by their turns.
   by_age: SortedMap<(MonotonicTime, Int), SiteAddress> = SortedMap.new(),
 }
 
-pub fn Sites.new(min_trains: TrainCount, window: TrainCount, max_age: Duration) -> Sites {
+pub fn Sites.new(
+  min_trains: TrainCount,
+  window: TrainCount,
+  max_age: Duration,
+  max_sites: SiteCount,
+) -> Sites {
   require max_age > 0s
 
-  Sites { min_trains, window, max_age }
+  Sites { min_trains, window, max_age, max_sites }
 }
 
 pub fn Sites.figure(self, address: SiteAddress) -> BitsPerSecond? {
@@ -87,8 +102,14 @@ pub fn Sites.advance(edit self, now: MonotonicTime) {
 
 // Counts a train that was judged at the time of the last `advance`.
 pub fn Sites.record(edit self, address: SiteAddress, verdict: Verdict) {
-  turn = @judged
-  @judged += 1
+  if not @kept.has(address) and @kept.size == @max_sites {
+    first = @line.first()?.value else panic("each site is in the line")
+    if verdict is :rejected(_) and @recent(first) > 0 { return }
+    _ = @remove(first)
+  }
+
+  turn = @counted
+  @counted += 1
   var site = if @kept.has(address) { @remove(address) } else { Site { turn } }
   match verdict {
     :rejected(reason) => site.rejected.get_or_insert(reason, 0) += 1
@@ -105,11 +126,13 @@ pub fn Sites.record(edit self, address: SiteAddress, verdict: Verdict) {
 // place.
 fn Sites.remove(edit self, address: SiteAddress) -> Site {
   site = @kept.swap_remove(address) else panic("only a site that's kept is removed")
+  _ = @line.remove(site.place())
   if site.accepted_at.first() is some(oldest) { _ = @by_age.remove((oldest, site.turn)) }
   site
 }
 
 fn Sites.insert(edit self, address: SiteAddress, take site: Site) {
+  _ = @line.put(site.place(), address)
   if site.accepted_at.first() is some(oldest) { _ = @by_age.put((oldest, site.turn), address) }
   @kept[address] = site
 }

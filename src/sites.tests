@@ -8,8 +8,10 @@ data Model {
   min_trains: Int,
   window: Int,
   max_age: Duration,
+  max_sites: Int,
   now: MonotonicTime,
-  kept: List<ModelSite> = [],
+  kept: List<ModelSite> = [],             // In the order that they were added.
+  accepted_from: List<SiteAddress> = [],  // The sender of every accepted train, in order.
 }
 
 fn Model.judged_of(self, address: SiteAddress) -> List<(Verdict, MonotonicTime)> {
@@ -27,10 +29,27 @@ fn Model.recent_of(self, address: SiteAddress) -> List<Measurement> {
   trains.last_items(@window).filter(train => @now - train.1 < @max_age).map(train => train.0)
 }
 
+fn Model.first_in_line(self) -> SiteAddress {
+  addresses = @kept.map(each => each.address)
+  addresses.first_where(address => @accepted_of(address).is_empty())
+    else addresses.min_by(
+      address => @accepted_from.find_last_where(each => each == address)
+        else panic("it had an accepted train")
+    )
+    else panic("a site is kept")
+}
+
 fn Model.record(edit self, address: SiteAddress, verdict: Verdict) {
+  if verdict is :accepted(_) { @accepted_from.push(address) }
   if edit @kept.first_where(each => each.address == address) is some(kept) {
     kept.judged.push((verdict, @now))
     return
+  }
+
+  if @kept.size == @max_sites {
+    first = @first_in_line()
+    if verdict is :rejected(_) and not @recent_of(first).is_empty() { return }
+    @kept.retain(each => each.address != first)
   }
 
   @kept.push(ModelSite { address, judged: [(verdict, @now)] })
@@ -59,12 +78,16 @@ fn draw_verdict() -> Verdict {
   accepted(Sim.below(10), spread_ns: sim.one_of([99_999, 100_000]))
 }
 
-type SmallCount = Int where 1 <= it <= 4
+type SmallCount = Int where 1 <= it <= 5
 
-test "the sites agree with a plain list" (min_trains: SmallCount, window: SmallCount) {
+test "the sites agree with a plain list" (
+  min_trains: SmallCount,
+  window: SmallCount,
+  max_sites: SmallCount,
+) {
   addresses = ["192.0.2.1", "192.0.2.2", "192.0.2.3", "::192.0.2.1", "2001:db8::1"].map(site)
-  var sites = Sites.new(min_trains, window, max_age: 10s)
-  var model = Model { min_trains, window, max_age: 10s, now: Clock.monotonic() }
+  var sites = Sites.new(min_trains, window, max_age: 10s, max_sites)
+  var model = Model { min_trains, window, max_age: 10s, max_sites, now: Clock.monotonic() }
   for _ in 0..100 {
     if Sim.below(4) == 0 {
       model.now += sim.one_of([1us, 1s, 1s, 2s, 5s, 10s - 1us, 10s])
@@ -81,7 +104,7 @@ test "the sites agree with a plain list" (min_trains: SmallCount, window: SmallC
 }
 
 test "the next deadline is when the oldest recent train of any site ages out" {
-  var sites = Sites.new(min_trains: 1, window: 2, max_age: 10s)
+  var sites = Sites.new(min_trains: 1, window: 2, max_age: 10s, max_sites: 2)
   start = Clock.monotonic()
   for second, sender in ["192.0.2.1", "192.0.2.2", "192.0.2.1", "192.0.2.1"] {
     sites.advance(start + 1s * second)
@@ -97,7 +120,8 @@ test "the next deadline is when the oldest recent train of any site ages out" {
 }
 
 test "a train stays recent under the longest age" {
-  var sites = Sites.new(min_trains: 1, window: 1, max_age: Duration.from_ms(Int.max_value()))
+  var sites =
+    Sites.new(min_trains: 1, window: 1, max_age: Duration.from_ms(Int.max_value()), max_sites: 1)
   sites.advance(Clock.monotonic())
   sites.record(site("192.0.2.1"), accepted(10))
   sites.advance(Clock.monotonic() + 24h * 365 * 100)
