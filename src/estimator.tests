@@ -188,10 +188,14 @@ test "a site's coarse train stays in its own window, until it ages out" {
 }
 
 // The race below has three trains of two probes each, and train n measures 1/(n + 1) Gbit/s.
-// They're all coarse.
+// They're all coarse, and train 1 is from another site than the others.
 type TrainId = Int where 0 <= it < 3
-type Step = arrive(TrainId, is_last: Bool) | ask
+type Step = arrive(TrainId, is_last: Bool) | ask | ask_site_of(TrainId)
 type Steps = List<Step> where it.size <= 6
+
+fn sender_of(id: Int) -> Str {
+  if id == 1 { "192.0.2.2" } else { "192.0.2.1" }
+}
 
 // The model is just the arrivals of each train, from which it works out what a query should see.
 type Model { arrivals: [List<Bool>; 3] = [[], [], []] }
@@ -222,21 +226,50 @@ fn Model.explains(self, report: Report) -> Bool {
     and report.rejected.values().sum() == reordered + duplicated
 }
 
-fn Model.fits(edit self, call: Call<Step, Report?>) -> Bool {
+fn Model.explains_site(self, address: Str, report: SiteReport) -> Bool {
+  var estimates = List<Int>(), rejected = 0, open = 0
+  for id, arrivals in @arrivals {
+    if sender_of(id) != address { continue }
+    match arrivals[..] {
+      [] => {}
+      [_] => open += 1
+      [false, true, ..] => estimates.push(1_000_000_000 / (id + 1))
+      else => rejected += 1
+    }
+  }
+
+  report.site == address
+    and report.capacity_bps == estimates.get(1)
+    and report.accepted == estimates.size
+    and report.recent == estimates.size
+    and report.coarse == estimates.size
+    and report.open == open
+    and report.rejected.values().sum() == rejected
+}
+
+fn Model.fits(edit self, call: Call<Step, Answer>) -> Bool {
   match call.request {
     :arrive(id, is_last) => {
       @arrivals[id].push(is_last)
       true
     }
-    :ask => call.result is some(some(report)) and @explains(report)
+    :ask => call.result is some(:report(report)) and @explains(report)
+    :ask_site_of(id) =>
+      call.result is some(:site_report(report)) and @explains_site(sender_of(id), report)
   }
 }
 
-fn take_step(step: Step) -> Report? {
+fn take_step(step: Step) -> Answer {
   {
-    :arrive(id, is_last) = step else return query()
-    submit(probe(key(id), u16(Int(is_last)), 2, gap_ns: 12_000 * (id + 1)))
-    none
+    match step {
+      :arrive(id, is_last) => {
+        train = key(id, "{sender_of(id)}:4000")
+        submit(probe(train, u16(Int(is_last)), 2, gap_ns: 12_000 * (id + 1)))
+        Answer.done
+      }
+      :ask => Answer.report(query())
+      :ask_site_of(id) => Answer.site_report(query_site(site(sender_of(id))))
+    }
   } catch e {
     panic("a call failed: {e}")
   }
@@ -266,5 +299,6 @@ test "queries that race with the first figure see a state that some order explai
     [:arrive(0, false), :arrive(0, true), :arrive(2, false), :ask],
     [:arrive(1, false), :arrive(1, true), :arrive(2, true), :ask],
     [:ask, :ask, :ask, :ask],
+    [:ask_site_of(0), :ask_site_of(1), :ask_site_of(0), :ask_site_of(0)],
   ]))
 }
