@@ -19,25 +19,42 @@ fn Report.rejected_for(self, reason: Str) -> Int {
   @rejected.get(reason) else panic("a report lists every reason")
 }
 
+data SiteReport is Json { capacity_bps: Int?, accepted: Int, recent: Int }
+
 // The reply also shows that all earlier probes have been read, so a sender that asks often enough
 // never overflows the responder's socket.
-fn query(socket: net.Socket) -> Report {
-  if Udp.write(socket, "QUERY".pad_end(512)) is not :sent { panic("the query wasn't sent") }
+fn ask(socket: net.Socket, text: Str) -> Text {
+  if Udp.write(socket, text.pad_end(512)) is not :sent { panic("the query wasn't sent") }
   var reply = List<u8>()
   if tasks.limit_waits(30s, () => Udp.receive(socket, edit reply, 512)) is not :ok(_, _) {
     panic("the query got no reply")
   }
 
-  json.try_decode<Report>(reply.utf8_lossy()) else panic("the reply isn't a report")
+  reply.utf8_lossy()
 }
 
-fn send_probe(socket: net.Socket, id: Int, sequence: Int, count: u16, size: Size) {
+fn query(socket: net.Socket) -> Report {
+  json.try_decode<Report>(ask(socket, "QUERY")) else panic("the reply isn't a report")
+}
+
+fn query_site(socket: net.Socket, site: Str) -> SiteReport {
+  json.try_decode<SiteReport>(ask(socket, "SITE {site}"))
+    else panic("the reply isn't a site's report")
+}
+
+fn probe(id: Int, sequence: Int, count: u16, size: Size) -> List<u8> {
   var bytes = copy "PROB".bytes
   bytes.put_be64(u64(id))
   bytes.put_be16(u16(sequence))
   bytes.put_be16(count)
   bytes.grow_to(size, 0)
-  if Udp.write(socket, bytes) is not :sent { panic("a probe wasn't sent") }
+  bytes
+}
+
+fn send_probe(socket: net.Socket, id: Int, sequence: Int, count: u16, size: Size) {
+  if Udp.write(socket, probe(id, sequence, count, size)) is not :sent {
+    panic("a probe wasn't sent")
+  }
 }
 
 // The responder is paused, so it reads both probes at once and only the kernel saw their spread. On
@@ -97,6 +114,36 @@ fn check_largest_window(socket: net.Socket) {
   accepted = query(socket).accepted
   send_pairs(socket, 110_000)
   if query(socket).accepted != accepted + 110_000 { panic("a train wasn't accepted") }
+  if query_site(socket, "127.0.0.1").recent != 100_000 { panic("the site's window isn't full") }
+}
+
+fn loopback_site(number: Int) -> Text {
+  "127.{1 + number / 65_536}.{number / 256 % 256}.{number % 256}"
+}
+
+// Sends one train from each of 50 more sites than there's room for.
+fn check_most_sites(socket: net.Socket, port: net.Port) {
+  for batch in 0..100_050 by 50 {
+    senders = List.filled_by(50, at => net.listen_udp(net.any_host(loopback_site(batch + at)), 0))
+    for sequence in 0..2 {
+      for sender in senders {
+        if Udp.send(sender, "127.0.0.1", port, probe(0, sequence, count: 2, size: 16))
+            is not :sent {
+          panic("a probe wasn't sent")
+        }
+      }
+
+      _ = query(socket)
+    }
+  }
+
+  for number in [0, 49, 50, 100_049] {
+    report = query_site(socket, loopback_site(number))
+    is_kept = number >= 50
+    if report.accepted != Int(is_kept) or (report.capacity_bps is not none) != is_kept {
+      panic("wrong report for site {number}: {json.encode(report)}")
+    }
+  }
 }
 
 // The log of these trains is many times what the pipe and the responder's own buffer hold.
@@ -137,6 +184,8 @@ fn start(port: net.Port, log: exec.Stdio) -> (exec.Child, net.Socket) {
     "--window=100000",
     "--gap-multiple=100000000",
     "--train-timeout=1h",
+    "--site-age=1h",
+    "--max-sites=100000",
   ])
   :started(server) = exec.start(command, exec.Start { output: :pipe, error: log })
     else panic("the server didn't start")
@@ -152,6 +201,7 @@ fn main() {
   check_largest_train(socket)
   check_full_table(socket)
   check_largest_window(socket)
+  check_most_sites(socket, port)
   if exec.stop(server, :term, 10s) is not :exited(0) { panic("the server didn't stop cleanly") }
 
   check_coarse_trains(port)
