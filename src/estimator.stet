@@ -86,9 +86,10 @@ pub fn run(settings: Settings) {
   claim before State.expire(state, _) { state.follows(settings) }
   claim before State.handle(state, _, _) { state.follows(settings) }
   claim never uses Results.record except [State.expire, State.handle]
+  claim never uses Sites.record except [State.expire, State.handle]
 
   // The state never starts over, and the time that it's told is the clock's.
-  claim Trains.new.calls.size == 1 and Results.new.calls.size == 1
+  claim Trains.new.calls.size == 1 and Results.new.calls.size == 1 and Sites.new.calls.size == 1
   claim before State.expire(_, now) { last Clock.monotonic returned time and now == time }
   claim before State.handle(_, _, now) { last Clock.monotonic returned time and now == time }
 
@@ -134,10 +135,14 @@ spec fn State.follows(self, settings: Settings) -> Bool {
     and @trains.timeout == settings.train_timeout
     and @results.min_trains == settings.min_trains
     and @results.window == settings.window
+    and @sites.min_trains == settings.min_trains
+    and @sites.window == settings.window
+    and @sites.max_age == settings.site_age
+    and @sites.max_sites == settings.max_sites
 }
 
 fn State.expire(edit self, now: MonotonicTime) {
-  claim not @trains.has_overdue(now)
+  claim not @trains.has_overdue(now) and @sites.now == now
   claim @results.has_same_estimates(old @results)
   claim @ignored_datagrams == old @ignored_datagrams
   claim before Trains.expire_one(_, time) { time == now }
@@ -145,12 +150,20 @@ fn State.expire(edit self, now: MonotonicTime) {
     last Trains.expire_one returned some(judgment) and verdict == judgment.verdict
   }
 
+  // Each train that's timed out is counted for its site, once the sites have been aged.
+  claim after Trains.expire_one(_, _) returned some(ended) { record(judgment: ended) called }
+  claim before record(_, sites, judgment) {
+    sites.now == now and last Trains.expire_one returned some(ended) and judgment == ended
+  }
+
+  claim never uses Sites.record except [record]
+
   @sites.advance(now)
   while @trains.expire_one(now) is some(judgment) { record(edit @results, edit @sites, judgment) }
 }
 
 fn State.handle(edit self, request: Request, now: MonotonicTime) -> Answer {
-  proved require not @trains.has_overdue(now)
+  proved require not @trains.has_overdue(now) and @sites.now == now
   claim match request {
     :query => identical(self, old self) and result == :report(@report())
     :site_query(site) => identical(self, old self) and result == :site_report(@site_report(site))
@@ -180,6 +193,16 @@ fn State.handle(edit self, request: Request, now: MonotonicTime) -> Answer {
       }
   }
 
+  // The sites are told of each train that ends, and of nothing else.
+  claim after Trains.add(_, _, _) returned :ended(ended) { record(judgment: ended) called }
+  claim record.calls.size <= 1
+  claim before record(_, _, judgment) {
+    last Trains.add returned :ended(ended) and judgment == ended
+  }
+
+  claim if record never called { identical(@sites, old @sites) }
+  claim never uses Sites.record except [record]
+
   match request {
     :query => return :report(@report())
     :site_query(site) => return :site_report(@site_report(site))
@@ -195,6 +218,11 @@ fn State.handle(edit self, request: Request, now: MonotonicTime) -> Answer {
 }
 
 fn record(edit results: Results, edit sites: Sites, judgment: Judgment) {
+  claim Sites.record.calls.size == 1
+  claim before Sites.record(_, address, verdict) {
+    address == judgment.train.sender.address.unmapped() and verdict == judgment.verdict
+  }
+
   site = judgment.train.site()
   results.record(judgment.verdict)
   sites.record(site, judgment.verdict)
@@ -248,6 +276,14 @@ fn State.report(self) -> Report {
 }
 
 fn State.site_report(self, site: SiteAddress) -> SiteReport {
+  claim result.capacity_bps == @sites.figure(site) and result.accepted == @sites.accepted(site)
+  claim result.recent == @sites.recent(site) and result.coarse == @sites.coarse(site)
+  claim (result.capacity_bps is none) == (result.recent < result.min_trains)
+  claim result.min_trains == @sites.min_trains and result.open == @trains.open_count_of(site)
+  claim every reason: Reason {
+    result.rejected.get(reason.name) == @sites.rejected_for(site, reason)
+  }
+
   SiteReport {
     site: "{site}",
     capacity_bps: @sites.figure(site),

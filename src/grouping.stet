@@ -55,6 +55,9 @@ pub type Trains {
   claim every entry in @by_age.entries() {
     @open.get(entry.value) is some(train) and entry.key == (train.deadline, train.serial)
   }
+  claim every site: SiteAddress {
+    (@open_by_site.get(site) else 0) == @open.count((key, _) => key.site() == site)
+  }
 
 // What has come of a train since it was opened, in order. It's empty if the train isn't open.
 pub spec fn Trains.arrivals_of(self, key: TrainKey) -> [Arrival] {
@@ -113,7 +116,11 @@ pub fn Trains.new(
 
 pub fn Trains.open_count(self) -> Size { @open.size }
 
-pub fn Trains.open_count_of(self, site: SiteAddress) -> Size { @open_by_site.get(site) else 0 }
+pub fn Trains.open_count_of(self, site: SiteAddress) -> Size {
+  claim result == @open.count((key, _) => key.sender.address.unmapped() == site)
+
+  @open_by_site.get(site) else 0
+}
 
 pub fn Trains.next_deadline(self) -> MonotonicTime? {
   claim (result is none) == @open.is_empty()

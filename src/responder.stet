@@ -82,6 +82,14 @@ fn site_of_sender(received: sockets.Received) -> SiteAddress {
 
 // Fails if the estimator has stopped.
 fn reply_to(query: Query) -> wire.Reply {
+  claim before estimator.query_site(site) {
+    match query.topic {
+      :all_senders => false
+      :own_site => site == query.received.sender.endpoint()?.address.unmapped()
+      :site(named) => site == named
+    }
+  }
+
   // The reply is the estimator's report.
   claim before wire.encode_report(report) {
     last estimator.query returned answer and identical(report, answer)

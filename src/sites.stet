@@ -1,9 +1,10 @@
 // What each site's judged trains add up to: its own counts, and its own figure.
 import addr
 import sorted { SortedMap }
+import ./median
 import ./results { TrainCount }
 import ./train { BitsPerSecond, Measurement, Reason, Verdict }
-import ./window { Window }
+import ./window { Window, estimates_of }
 
 // An IPv4 address and its IPv4-mapped form are one site, which goes by the first.
 pub type SiteAddress = addr.Addr where it == it.unmapped()
@@ -21,11 +22,18 @@ type Site {
   // When each of the recent trains was accepted.
   accepted_at: Deque<MonotonicTime> = Deque(),
 }
+  claim @accepted_at.size == @recent.size() <= @accepted
+  claim @accepted_at.items().is_sorted()
 
 // Its place in the line to be forgotten. Those with no accepted train come first.
 fn Site.place(self) -> (Bool, Int) { (@accepted > 0, @turn) }
 
 fn Site.accept(edit self, measurement: Measurement, now: MonotonicTime, window: TrainCount) {
+  proved require every time in @accepted_at.items() { time <= now }
+  spec gone = Int((old @recent).size() == window)
+  claim @recent.trains() == (old @recent).trains()[gone..] + [measurement]
+  claim @accepted_at.items() == (old @accepted_at).items()[gone..] + [now]
+
   if @recent.size() == window { @drop_oldest() }
   @recent.push(measurement)
   @accepted_at.push_back(now)
@@ -33,8 +41,16 @@ fn Site.accept(edit self, measurement: Measurement, now: MonotonicTime, window: 
 }
 
 fn Site.drop_oldest(edit self) {
+  proved require @recent.size() > 0
+
   @recent.drop_oldest()
   @accepted_at.pop_front()
+}
+
+// Whether every train that the site holds is a recent one.
+spec fn Site.is_current(self, window: Int, now: MonotonicTime, max_age: Duration) -> Bool {
+  @recent.size() <= window
+    and every time in @accepted_at.items() { time <= now and now - time < max_age }
 }
 
 pub type Sites {
@@ -56,6 +72,74 @@ pub type Sites {
   // The sites that have a recent train, by when their oldest was accepted, and then by their turns.
   by_age: SortedMap<(MonotonicTime, Int), SiteAddress> = SortedMap.new(),
 }
+  claim every method {
+    @min_trains == old @min_trains
+      and @window == old @window
+      and @max_age == old @max_age
+      and @max_sites == old @max_sites
+  }
+  claim @max_age > 0s and @kept.size <= @max_sites
+  claim every _, site in @kept {
+    site.turn < @counted and site.is_current(@window, @now, @max_age)
+  }
+  claim @line.is_valid() and @by_age.is_valid()
+  claim every address, site in @kept { @line.get(site.place()) == address }
+  claim every entry in @line.entries() {
+    @kept.get(entry.value) is some(site) and entry.key == site.place()
+  }
+  claim every address, site in @kept {
+    if site.accepted_at.size > 0 {
+      @by_age.get((site.accepted_at.items()[0], site.turn)) == address
+    }
+  }
+  claim every entry in @by_age.entries() {
+    @kept.get(entry.value) is some(site)
+      and site.accepted_at.size > 0
+      and entry.key == (site.accepted_at.items()[0], site.turn)
+  }
+
+// A site's recent trains, oldest first, and when each was accepted.
+spec fn Sites.trains_of(self, address: SiteAddress) -> [Measurement] {
+  if @kept.get(address) is some(site) { site.recent.trains() } else { [] }
+}
+
+spec fn Sites.times_of(self, address: SiteAddress) -> [MonotonicTime] {
+  if @kept.get(address) is some(site) { site.accepted_at.items() } else { [] }
+}
+
+spec fn Sites.is_first_in_line(self, address: SiteAddress) -> Bool {
+  @kept.get(address) is some(first) and every _, site in @kept {
+    if (first.accepted == 0) == (site.accepted == 0) {
+      first.turn <= site.turn
+    } else {
+      first.accepted == 0
+    }
+  }
+}
+
+// Whether this is the site `before`, less some of the trains that were accepted `max_age` or more
+// before `now`.
+spec fn Site.is_aged(self, before: Site, now: MonotonicTime, max_age: Duration) -> Bool {
+  gone = before.accepted_at.size - @accepted_at.size
+  gone >= 0
+    and @recent.trains() == before.recent.trains()[gone..]
+    and @accepted_at.items() == before.accepted_at.items()[gone..]
+    and (every at in 0..gone { now - before.accepted_at.items()[at] >= max_age })
+    and @turn == before.turn
+    and @accepted == before.accepted
+    and identical(@rejected, before.rejected)
+}
+
+// Whether these are the sites `before`, and all that they've lost is trains that had aged by `now`.
+spec fn Sites.are_aged(self, before: Sites, now: MonotonicTime) -> Bool {
+  every address: SiteAddress {
+    if before.kept.get(address) is some(earlier) {
+      @kept.get(address) is some(site) and site.is_aged(earlier, now, @max_age)
+    } else {
+      not @kept.has(address)
+    }
+  }
+}
 
 pub fn Sites.new(
   min_trains: TrainCount,
@@ -64,20 +148,36 @@ pub fn Sites.new(
   max_sites: SiteCount,
 ) -> Sites {
   require max_age > 0s
+  claim result.min_trains == min_trains and result.window == window
+  claim result.max_age == max_age and result.max_sites == max_sites and result.kept.is_empty()
 
   Sites { min_trains, window, max_age, max_sites }
 }
 
 pub fn Sites.figure(self, address: SiteAddress) -> BitsPerSecond? {
+  claim (result is none) == (@trains_of(address).size < @min_trains)
+  claim if result is some(figure) {
+    estimates = estimates_of(@trains_of(address))
+    median.is_median(figure, estimates) and estimates.has(figure)
+  }
+
   site = try @kept.get(address)
   if site.recent.size() < @min_trains { none } else { site.recent.median() }
 }
 
 pub fn Sites.accepted(self, address: SiteAddress) -> Size { @kept.get(address)?.accepted else 0 }
 
-pub fn Sites.recent(self, address: SiteAddress) -> Size { @kept.get(address)?.recent.size() else 0 }
+pub fn Sites.recent(self, address: SiteAddress) -> Size {
+  claim result == @trains_of(address).size
 
-pub fn Sites.coarse(self, address: SiteAddress) -> Size { @kept.get(address)?.recent.coarse else 0 }
+  @kept.get(address)?.recent.size() else 0
+}
+
+pub fn Sites.coarse(self, address: SiteAddress) -> Size {
+  claim result == @trains_of(address).count(measurement => measurement.spread_ns < 100_000)
+
+  @kept.get(address)?.recent.coarse else 0
+}
 
 pub fn Sites.rejected_for(self, address: SiteAddress, reason: Reason) -> Int {
   @kept.get(address)?.rejected.get(reason) else 0
@@ -89,8 +189,11 @@ pub fn Sites.next_deadline(self) -> MonotonicTime? { (try @by_age.first()).key.0
 // Drops the trains that have aged out by `now`.
 pub fn Sites.advance(edit self, now: MonotonicTime) {
   require now >= @now
+  claim @now == now and @are_aged(old self, now)
 
   while @by_age.first() is some(oldest) and now - oldest.key.0 >= @max_age {
+    invariant @are_aged(old self, now)
+
     address = oldest.value
     var site = @remove(address)
     site.drop_oldest()
@@ -102,15 +205,81 @@ pub fn Sites.advance(edit self, now: MonotonicTime) {
 
 // Counts a train that was judged at the time of the last `advance`.
 pub fn Sites.record(edit self, address: SiteAddress, verdict: Verdict) {
+  spec before = old self
+  claim @now == before.now
+
+  // A rejected train changes no site's figure, now or later, even when it takes a site's place.
+  claim if verdict is :rejected(_) {
+    every other: SiteAddress {
+      @trains_of(other) == before.trains_of(other) and @times_of(other) == before.times_of(other)
+    }
+  }
+
+  // An accepted train joins its own site's latest.
+  claim if verdict is :accepted(measurement) {
+    gone = Int(before.recent(address) == @window)
+    @trains_of(address) == before.trains_of(address)[gone..] + [measurement]
+      and @times_of(address) == before.times_of(address)[gone..] + [@now]
+  }
+
+  // The site gets a place, unless the train is rejected and the first in line has a recent one.
+  spec needs_room = not before.kept.has(address) and before.kept.size == before.max_sites
+  claim if not @kept.has(address) {
+    identical(self, before)
+      and needs_room
+      and verdict is :rejected(_)
+      and any first, site in before.kept {
+        before.is_first_in_line(first) and site.recent.size() > 0
+      }
+  }
+
+  // It's counted once. Its site goes to the back of the line if it's new, or the train is accepted.
+  claim if @kept.get(address) is some(site) {
+    site.accepted == before.accepted(address) + Int(verdict is :accepted(_))
+      and (every reason: Reason {
+        @rejected_for(address, reason)
+          == before.rejected_for(address, reason) + Int(verdict == :rejected(reason))
+      })
+      and if verdict is :rejected(_) and before.kept.get(address) is some(earlier) {
+        site.turn == earlier.turn
+      } else {
+        every _, other in before.kept { other.turn < site.turn }
+      }
+  }
+
+  // Another site is touched only if it's the first in line, and this one needs its place.
+  claim every other: SiteAddress {
+    other == address
+      or identical(@kept.get(other), before.kept.get(other))
+      or (needs_room and before.is_first_in_line(other) and not @kept.has(other))
+  }
+
   if not @kept.has(address) and @kept.size == @max_sites {
     first = @line.first()?.value else panic("each site is in the line")
     if verdict is :rejected(_) and @recent(first) > 0 { return }
+    prove if verdict is :rejected(_) {
+      before.trains_of(first) == [] and before.times_of(first) == []
+    }
+
     _ = @remove(first)
+  }
+
+  prove if verdict is :rejected(_) {
+    every other: SiteAddress {
+      @trains_of(other) == before.trains_of(other) and @times_of(other) == before.times_of(other)
+    }
   }
 
   turn = @counted
   @counted += 1
   var site = if @kept.has(address) { @remove(address) } else { Site { turn } }
+  prove site.recent.trains() == before.trains_of(address)
+  prove site.accepted_at.items() == before.times_of(address)
+  prove site.accepted == before.accepted(address)
+  prove every reason: Reason {
+    (site.rejected.get(reason) else 0) == before.rejected_for(address, reason)
+  }
+
   match verdict {
     :rejected(reason) => site.rejected.get_or_insert(reason, 0) += 1
     :accepted(measurement) => {
@@ -125,6 +294,16 @@ pub fn Sites.record(edit self, address: SiteAddress, verdict: Verdict) {
 // A site is taken out while it's changed, and then put back, so that it's listed in the right
 // place.
 fn Sites.remove(edit self, address: SiteAddress) -> Site {
+  proved require @kept.has(address)
+  claim identical(some(result), (old @kept).get(address))
+  claim not @kept.has(address) and @kept.size == (old @kept).size - 1
+  claim every other: SiteAddress {
+    other == address or identical(@kept.get(other), (old @kept).get(other))
+  }
+
+  claim every _, other in @kept { other.place() != result.place() }
+  claim @now == old @now and @counted == old @counted
+
   site = @kept.swap_remove(address) else panic("only a site that's kept is removed")
   _ = @line.remove(site.place())
   if site.accepted_at.first() is some(oldest) { _ = @by_age.remove((oldest, site.turn)) }
@@ -132,6 +311,16 @@ fn Sites.remove(edit self, address: SiteAddress) -> Site {
 }
 
 fn Sites.insert(edit self, address: SiteAddress, take site: Site) {
+  proved require not @kept.has(address) and @kept.size < @max_sites
+  proved require site.turn < @counted and site.is_current(@window, @now, @max_age)
+  proved require every _, other in @kept { other.place() != site.place() }
+  claim identical(@kept.get(address), some(old site))
+  claim every other: SiteAddress {
+    other == address or identical(@kept.get(other), (old @kept).get(other))
+  }
+
+  claim @now == old @now and @counted == old @counted
+
   _ = @line.put(site.place(), address)
   if site.accepted_at.first() is some(oldest) { _ = @by_age.put((oldest, site.turn), address) }
   @kept[address] = site

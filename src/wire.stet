@@ -15,10 +15,20 @@ pub type Topic = all_senders | own_site | site(SiteAddress)
 
 pub type Message = probe(ProbeHeader) | query(Topic)
 
+spec fn is_padding(bytes: [u8]) -> Bool {
+  every byte in bytes { byte == ' ' or byte == 0 }
+}
+
 pub fn parse(datagram: [u8]) -> Message? {
   claim never panics
   claim (result is some(:query(:all_senders)))
     == (datagram.starts_with("QUERY") and datagram.size >= 512)
+  claim if datagram.starts_with("SITE") and datagram.size >= 512 {
+    if parse_site(datagram[4..]) is some(topic) { result == :query(topic) } else { result is none }
+  } else {
+    result is not some(:query(:own_site | :site(_)))
+  }
+
   claim (result is some(:probe(_)))
     == (datagram.starts_with("PROB")
       and datagram.size >= 16
@@ -44,6 +54,19 @@ pub fn parse(datagram: [u8]) -> Message? {
 
 // Reads what follows `SITE`.
 fn parse_site(rest: [u8]) -> Topic? {
+  claim (result is some(:own_site)) == is_padding(rest)
+
+  // Otherwise, all that's before the padding has to be a space and an address.
+  claim every end in 1..=rest.size {
+    if is_padding(rest[end..]) and rest[end - 1] != ' ' and rest[end - 1] != 0 {
+      if rest[0] == ' ' and addr.parse(rest[1..end]) is some(address) {
+        result == :site(address.unmapped())
+      } else {
+        result is none
+      }
+    }
+  }
+
   last = rest.find_last_where(byte => byte != ' ' and byte != 0) else return :own_site
   address = try addr.parse(try rest[..last + 1].strip_prefix(" "))
   :site(address.unmapped())
