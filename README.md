@@ -2,7 +2,11 @@
 
 A UDP responder that finds the capacity of the narrowest link between two sites. A sender fires
 short trains of equal-sized probes at it, and the narrowest link spreads each train out. From that
-spread the responder estimates a capacity, and it reports the median to any client that asks.
+spread the responder estimates a capacity. **To measure a path, send trains over it and then a site
+query,** which gives the median of that site's recent trains.
+
+A *site* is a sender's IP address, whatever the port. So senders behind one address, as with NAT,
+are one site. An IPv4 address and its IPv4-mapped IPv6 form are one site too.
 
 ## Running it
 
@@ -16,8 +20,13 @@ spread the responder estimates a capacity, and it reports the median to any clie
 | `--window N` | 1000 | How many of the latest accepted trains the median is of, from `--min-trains` to 100,000 |
 | `--gap-multiple N` | 3 | A gap beyond this many median gaps rejects its train. At least 1, with up to two decimals |
 | `--train-timeout TIME` | 5s | How long a train has to arrive, from its first probe |
+| `--site-age TIME` | 10m | How long an accepted train counts toward its site's figure. More than 0s |
+| `--max-sites N` | 1000 | How many sites to keep, from 1 to 100,000 |
 
-This sends ten trains at about 1 Mbit/s, and asks for the result:
+At the defaults, full sites take about 40 MB: that's 1,000 sites with 1,000 recent trains each. It
+grows with `--max-sites` times `--window`, at about 40 bytes a train.
+
+This sends ten trains at about 1 Mbit/s, and asks for its own site's figure:
 
 ```sh
 python3 - <<'END'
@@ -30,15 +39,19 @@ for _ in range(10):
         s.send((b"PROB" + train + struct.pack(">HH", sequence, 8)).ljust(1250))
         time.sleep(0.01)  # This stands in for a link. A real sender pauses only between trains.
 s.settimeout(2)
-s.send(b"QUERY".ljust(512))
+s.send(b"SITE".ljust(512))
 print(s.recv(512).decode(), end="")
 END
 ```
 
 Each train's estimate or rejection, and each published figure, is logged to standard error. An
 accepted train's line also has `spread_ns`, the nanoseconds from its first arrival to its last.
-Nothing is saved. Anyone who can reach the port can send trains and so move the figure, so put it
-behind a firewall that admits only your senders and clients.
+Each accepted train after which its site has a figure adds a `site figure` line, with `site` and
+`capacity_bps`. Ageing logs nothing.
+
+Nothing is saved. Anyone who can reach the port can ask about any site, and can send trains from a
+forged address and so move its figure or take its place. So put the responder behind a firewall that
+admits only your senders and clients.
 
 Arrivals are stamped by the kernel, to the microsecond. So an accepted train whose spread is under
 100 microseconds is *coarse*: it counts toward the figure, but its estimate can be far off. Pairs of
@@ -46,8 +59,9 @@ Arrivals are stamped by the kernel, to the microsecond. So an accepted train who
 
 **If the reply's `coarse` isn't 0, send longer trains,** with more probes or larger ones, so that
 each takes 100 microseconds or more. At 10 Gbit/s that's 85 probes of 1,500 bytes. `coarse` is back
-at 0 once `--window` such trains in a row have been accepted, or after a restart. Once the gaps are
-under half a microsecond, longer trains are rejected as outliers, so only larger probes help.
+at 0 once `--window` such trains in a row have been accepted, or after a restart. A site's is also
+back at 0 once its coarse trains have aged out. Once the gaps are under half a microsecond, longer
+trains are rejected as outliers, so only larger probes help.
 
 A long, fast train can overflow the socket's buffer, and then counts as `lost`. The responder asks
 for 1 MiB, which Linux only grants up to `net.core.rmem_max`.
@@ -64,8 +78,37 @@ A **probe** gets no reply. Its numbers are big-endian, and its size is that of t
 | 14 to 15 | How many probes the train has, from 2 to 1,024 |
 | 16 on | Any padding |
 
-A **query** is `QUERY`, padded with anything to at least 512 bytes, so that a forged one can't draw
-a reply larger than itself. The reply is one line of JSON:
+A **site query** is `SITE`, a space and an IP address in any standard spelling. Without the address,
+it means the asker's own. It's padded with spaces or zero bytes to at least 512 bytes, so that a
+forged one can't draw a reply larger than itself. Any other datagram that begins with `SITE` is
+ignored. The reply is one line of JSON, for that site alone:
+
+    {"site":"127.0.0.1","capacity_bps":966744,"accepted":10,"recent":10,"coarse":0,"min_trains":5,"open":0,"rejected":{"mismatched":0,"duplicated":0,"lost":0,"reordered":0,"untimed":0,"outlier_gap":0,"crowded_out":0}}
+
+| Field | Meaning |
+|-|-|
+| `site` | The address. IPv4 is dotted, and IPv6 is in its standard short, lower-case form |
+| `capacity_bps` | The median of its recent trains, in bits per second. It's null while fewer than `min_trains` are recent |
+| `accepted`, `rejected` | Its trains since it was last added |
+| `recent`, `coarse` | How many of its trains are recent, and how many of those are coarse |
+| `open` | Its trains that are still arriving, even if the site isn't kept |
+
+A train is *recent* while it's among its site's latest `--window` accepted trains, and less than
+`--site-age` has passed since it was accepted. So a site's figure can change, or go back to null,
+with nothing arriving.
+
+A site is added when one of its trains is judged, whatever the verdict. When `--max-sites` are kept,
+a new one needs the place of the first in line to be forgotten. First come the sites whose
+`accepted` is 0, earliest added first. Then come the rest, beginning with the one whose latest
+accepted train is oldest.
+- An accepted train always takes that place.
+- A rejected train takes it only if that site has no recent train. Otherwise its own site isn't
+  added, and it counts only in `QUERY`'s reply.
+- A forgotten site loses its estimates and counts, so it has a null figure and 0 for all but `open`.
+  Its open trains carry on, and its judged trains are still remembered.
+
+A **query about all senders** is `QUERY`, padded with anything to at least 512 bytes. Its figure
+mixes every site's trains and doesn't age, so it describes a path only if just one site sends:
 
     {"capacity_bps":966744,"accepted":10,"coarse":0,"min_trains":5,"open":0,"rejected":{"mismatched":0,"duplicated":0,"lost":0,"reordered":0,"untimed":0,"outlier_gap":0,"crowded_out":0},"ignored_datagrams":0}
 
@@ -91,9 +134,10 @@ train is forgotten, a probe with its id begins a new one.
 ## What's proved, and what's tested
 
 Proved, for every input:
-- **Reading.** A datagram is taken for a probe or a query exactly when it's laid out as above, and
-  reading its fields never crashes. Each probe is handed on with the fields that were parsed, and
-  the sender, size and timestamp that the socket gave.
+- **Reading.** A datagram is taken for a probe or either query exactly when it's laid out as above,
+  and reading its fields never crashes. Each probe is handed on with the fields that were parsed,
+  and the sender, size and timestamp that the socket gave. A site query is handed on with the site
+  that it names, or else its sender's.
 - **Grouping.** The list that's judged is all that came of that train while it was open, in the
   order that the estimator got it, and it's judged with `--gap-multiple`. A probe never joins
   another train, or one whose time is up.
@@ -109,17 +153,26 @@ Proved, for every input:
   rejected together, and each rejection adds one to its own reason alone. A probe is ignored exactly
   when its train isn't open and is remembered as judged. However a train ends, its time to be
   forgotten is set to a minute or `--train-timeout` later, whichever is longer, and never put off.
-- **The figure** is the median of the latest `--window` accepted estimates, and is one of them.
+- **`QUERY`'s figure** is the median of the latest `--window` accepted estimates, and is one of them.
   There's a figure exactly when `--min-trains` have been accepted.
-- **`coarse`** is exactly how many of those same trains had a spread under 100 microseconds.
-- **Nothing moves the figure or `coarse`** but the last probe of an accepted train. A rejected
-  train, a timeout, a late probe and an unreadable datagram all leave them alone, and a query
-  changes nothing.
+- **Its `coarse`** is exactly how many of those same trains had a spread under 100 microseconds.
+- **Nothing moves those two** but the last probe of an accepted train. A rejected
+  train, a timeout, a late probe and an unreadable datagram all leave them alone, and neither
+  query changes anything.
+- **A site's figure** is the median of its own recent trains, and is one of them. There's a figure
+  exactly when `--min-trains` are recent. An accepted train joins only its sender's site, and leaves
+  it exactly when `--site-age` has passed, `--window` more have joined, or the site is forgotten.
+- **A rejected train changes no site's figure,** and adds or removes no site's recent train.
+- **A site's counts.** `recent`, `coarse` and `open` are exactly as above. Each judged train adds
+  one to its own site's `accepted` or to its own reason, unless there's no room for that site.
+- **Room.** At most `--max-sites` are kept. A site is forgotten only when it's the first in line and
+  a new one needs its place. A train's site is left out only when the train is rejected, every place
+  is taken, and the first in line has a recent train.
 - **Sending.** Nothing is sent but replies. Each goes to a query's sender, from the address that the
   query was sent to. The task that answers a query sends one datagram at most.
 
 Checked at run time: that a reply is at most 512 bytes, and so no larger than its query. A longer
-one wouldn't be sent. That the longest possible report fits is tested.
+one wouldn't be sent. That the longest possible report of each kind fits is tested.
 
 The proofs stop at the socket, the clocks, the mailbox, the pool of tasks and the JSON. So these are
 only tested:
@@ -129,6 +182,7 @@ only tested:
   straggler not counting as a second train is only tested, as is the table's size of 4,096.
 - That the bytes that are parsed are the whole of the datagram that came.
 - That the estimator wakes at a deadline, and that the timestamps are the kernel's.
+- Which spellings of an address are read, and how the reply's `site` is written.
 - Reading the options and their defaults, the reply's JSON, the log, and shutting down.
 
 The tests run on a simulated network and on loopback, and never across a real bottleneck.
@@ -137,4 +191,5 @@ The tests run on a simulated network and on loopback, and never across a real bo
 
 In src/, `responder` reads the socket and `wire` parses what comes. `estimator` is the task that
 owns the state: `grouping` holds its open trains, `train` judges each one, and `results` keeps the
-counts and the figure, with `median`. test/run.stet tries the built program.
+counts and the figure for all senders. `sites` keeps each site's own. Both take their figures from a
+`window`, with `median`. test/run.stet tries the built program.
