@@ -153,8 +153,8 @@ Proved, for every input:
   rejected together, and each rejection adds one to its own reason alone. A probe is ignored exactly
   when its train isn't open and is remembered as judged. However a train ends, its time to be
   forgotten is set to a minute or `--train-timeout` later, whichever is longer, and never put off.
-- **`QUERY`'s figure** is the median of the latest `--window` accepted estimates, and is one of them.
-  There's a figure exactly when `--min-trains` have been accepted.
+- **`QUERY`'s figure** is the median of the latest `--window` accepted estimates, and is one of
+  them. There's a figure exactly when `--min-trains` have been accepted.
 - **Its `coarse`** is exactly how many of those same trains had a spread under 100 microseconds.
 - **Nothing moves those two** but the last probe of an accepted train. A rejected
   train, a timeout, a late probe and an unreadable datagram all leave them alone, and neither

@@ -208,7 +208,7 @@ pub fn Sites.record(edit self, address: SiteAddress, verdict: Verdict) {
   spec before = old self
   claim @now == before.now
 
-  // A rejected train changes no site's figure, now or later, even when it takes a site's place.
+  // A rejected train changes no site's figure, even when it takes a site's place.
   claim if verdict is :rejected(_) {
     every other: SiteAddress {
       @trains_of(other) == before.trains_of(other) and @times_of(other) == before.times_of(other)
@@ -233,7 +233,7 @@ pub fn Sites.record(edit self, address: SiteAddress, verdict: Verdict) {
       }
   }
 
-  // It's counted once. Its site goes to the back of the line if it's new, or the train is accepted.
+  // It's counted once. Its site gets the latest turn if it's new, or if the train is accepted.
   claim if @kept.get(address) is some(site) {
     site.accepted == before.accepted(address) + Int(verdict is :accepted(_))
       and (every reason: Reason {
