@@ -1,7 +1,10 @@
 # Notes
 
 ## Open questions about the spec
-None.
+- The list query is meant to give all the kept sites, but a 512-byte query has room for only about
+  eight, and rule 7 forbids a larger reply. Rule 7 wins: a list that doesn't fit is cut short, and
+  an added field, `next`, says where to go on. Is it all right that a long list takes several
+  queries, or a larger one?
 
 ## Rules that must always hold
 1. A train with a reordered or missing probe, or with a gap beyond the configured multiple of its
@@ -19,6 +22,8 @@ None.
 9. A site's figure is the median of its own recent trains. No other site's train is ever in it, nor
    one that has aged out.
 10. A rejected train never changes any site's figure.
+11. Every kept site can be found by listing, and no reply has a site twice or out of order.
+12. A listed site's figure is the one that a site query would give at that moment.
 
 ## Other rules
 - The median of an even number of values is the lower middle one, for gaps and for estimates. So the
@@ -35,14 +40,19 @@ None.
   they were judged. Neither a query nor a rejected train moves a site that's kept.
 - A train that's lost or crowded out counts for the site that sent it, at the time that it's judged.
   So a train that was open when its site was forgotten can add the site again.
-- A site query has exactly one space before its address, and its padding may mix spaces and zero
-  bytes. An address with brackets, a zone such as `%eth0`, or an IPv4 part with a leading zero gets
-  no reply. Link-local senders with the same address are one site, whatever their interface.
+- A site query or a list query has exactly one space before its address, and its padding may mix
+  spaces and zero bytes. An address with brackets, a zone such as `%eth0`, or an IPv4 part with a
+  leading zero gets no reply. Link-local senders with the same address are one site, whatever their
+  interface.
+- A list's reply has as many sites as fit in its query's size, counting the newline. It has `next`
+  only if some were left out.
+- Each reply of a long list is of its own moment. Following `next` finds every site that's kept
+  throughout, once, but may miss one that's added or forgotten meanwhile.
 - A coarse train isn't rejected, since on a fast link only the delayed trains would be left. Its
   estimate counts like any other.
 - A probe's size is its UDP payload, without headers. With 1,472-byte probes over IPv4, the figure
   is 1.9% below the link's capacity at the IP layer.
-- Nothing checks who a sender is, and anyone may ask about any site.
+- Nothing checks who a sender is, and anyone may list the sites or ask about any of them.
 - There's no warm-up after a start. Linux turns timestamps on in the background, and until then
   stamps a datagram when it's read. A train that comes then counts, though its estimate can be
   double the truth.
