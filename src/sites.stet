@@ -1,5 +1,6 @@
 // What each site's judged trains add up to: its own counts, and its own figure.
 import addr
+import json { Json }
 import sorted { SortedMap }
 import ./median
 import ./results { TrainCount }
@@ -10,6 +11,23 @@ import ./window { Window, estimates_of }
 pub type SiteAddress = addr.Addr where it == it.unmapped()
 
 pub type SiteCount = Int where 1 <= it <= 100_000
+
+pub data ListedSite { site: SiteAddress, capacity_bps: BitsPerSecond?, recent: Size }
+
+pub ListedSite is Json { writes_null = true }
+
+// Some of the kept sites, in order of address. If more follow them, `next` is the first of those.
+pub data SiteList { kept: Size, sites: List<ListedSite>, next: SiteAddress? }
+
+pub SiteList is Json
+
+// A key that sorts IPv4 before IPv6, and each by numeric value.
+fn address_key(address: addr.Addr) -> (Bool, u64, u64) {
+  match address {
+    :v4(number) => (false, 0, number)
+    :v6(high, low) => (true, high, low)
+  }
+}
 
 // The counts are since the site was added.
 type Site {
@@ -71,6 +89,9 @@ pub type Sites {
 
   // The sites that have a recent train, by when their oldest was accepted, and then by their turns.
   by_age: SortedMap<(MonotonicTime, Int), SiteAddress> = SortedMap.new(),
+
+  // Every site in order of address, so that a list needs no sort, and only visits what it lists.
+  by_address: SortedMap<(Bool, u64, u64), SiteAddress> = SortedMap.new(),
 }
   claim every method {
     @min_trains == old @min_trains
@@ -183,6 +204,18 @@ pub fn Sites.rejected_for(self, address: SiteAddress, reason: Reason) -> Int {
   @kept.get(address)?.rejected.get(reason) else 0
 }
 
+// Lists the kept sites from `start` on, and stops after `limit` of them.
+pub fn Sites.list(self, start: SiteAddress, limit: Size) -> SiteList {
+  var sites = List<ListedSite>()
+  for entry in @by_address.iter().at_least(address_key(start)) {
+    site = entry.value
+    if sites.size == limit { return SiteList { kept: @kept.size, sites, next: site } }
+    sites.push(ListedSite { site, capacity_bps: @figure(site), recent: @recent(site) })
+  }
+
+  SiteList { kept: @kept.size, sites, next: none }
+}
+
 // When the next train will age out.
 pub fn Sites.next_deadline(self) -> MonotonicTime? { (try @by_age.first()).key.0 + @max_age }
 
@@ -262,6 +295,7 @@ pub fn Sites.record(edit self, address: SiteAddress, verdict: Verdict) {
     }
 
     _ = @remove(first)
+    _ = @by_address.remove(address_key(first))
   }
 
   prove if verdict is :rejected(_) {
@@ -270,6 +304,7 @@ pub fn Sites.record(edit self, address: SiteAddress, verdict: Verdict) {
     }
   }
 
+  if not @kept.has(address) { _ = @by_address.put(address_key(address), address) }
   turn = @counted
   @counted += 1
   var site = if @kept.has(address) { @remove(address) } else { Site { turn } }

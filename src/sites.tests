@@ -73,6 +73,18 @@ fn Model.check(self, sites: Sites, address: SiteAddress) {
   }
 }
 
+// `check` has compared each figure and count with the model's.
+fn Model.check_list(self, sites: Sites, start: SiteAddress, limit: Size) {
+  var addresses = @kept.map(each => each.address).filter(address => not address.is_before(start))
+  addresses.sort_with((a, b) => a.is_before(b))
+  listed = addresses.first_items(limit).map(address => {
+    ListedSite { site: address, capacity_bps: sites.figure(address), recent: sites.recent(address) }
+  })
+
+  expect sites.list(start, limit)
+    == SiteList { kept: @kept.size, sites: listed, next: addresses.get(limit) }
+}
+
 fn draw_verdict() -> Verdict {
   if Sim.below(2) == 0 { return :rejected(sim.one_of(Reason.all)) }
   accepted(Sim.below(10), spread_ns: sim.one_of([99_999, 100_000]))
@@ -95,11 +107,35 @@ test "the sites agree with a plain list" (
 
     sites.advance(model.now)
     for address in addresses { model.check(sites, address) }
+    model.check_list(sites, start: sim.one_of(addresses), limit: Sim.below(6))
     sender = sim.one_of(addresses)
     verdict = draw_verdict()
     sites.record(sender, verdict)
     model.record(sender, verdict)
     for address in addresses { model.check(sites, address) }
+    model.check_list(sites, start: sim.one_of(addresses), limit: Sim.below(6))
+  }
+}
+
+test "sites are listed by numeric value, with IPv4 first" {
+  in_order = [
+    "0.0.0.0",
+    "9.0.0.0",
+    "10.0.0.0",
+    "128.0.0.0",
+    "255.255.255.255",
+    "::",
+    "::1",
+    "::ffff:ffff:ffff:ffff",
+    "0:0:0:1::",
+    "2001:db8::9",
+    "2001:db8::10",
+    "ffff:ffff:ffff:ffff:ffff:ffff:ffff:ffff",
+  ].map(site)
+  var sites = Sites.new(min_trains: 1, window: 1, max_age: 10s, max_sites: 20)
+  for address in reverse in_order { sites.record(address, :rejected(:lost)) }
+  for at, start in in_order {
+    expect sites.list(start, limit: 20).sites.map(listed => listed.site) == in_order[at..]
   }
 }
 
