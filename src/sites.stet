@@ -21,6 +21,13 @@ pub data SiteList { kept: Size, sites: List<ListedSite>, next: SiteAddress? }
 
 pub SiteList is Json
 
+// The site that follows the first `count` of the list.
+pub fn SiteList.site_after(self, count: Size) -> SiteAddress? { @sites.get(count)?.site else @next }
+
+pub fn SiteList.cut_to(self, count: Size) -> SiteList {
+  SiteList { kept: @kept, sites: @sites.first_items(count), next: @site_after(count) }
+}
+
 // A key that sorts IPv4 before IPv6, and each by numeric value.
 fn address_key(address: addr.Addr) -> (Bool, u64, u64) {
   match address {

@@ -2,7 +2,7 @@
 import addr
 import json
 import ./estimator { Report, SiteReport }
-import ./sites { SiteAddress }
+import ./sites { SiteAddress, SiteList }
 import ./train { ProbeCount }
 
 // A sender's address can be forged, so a query has to be padded to the size of the longest reply.
@@ -78,3 +78,30 @@ pub type Reply = Text where it.size <= min_query_size
 pub fn encode_report(report: Report) -> Reply { "{json.encode(report)}\n" }
 
 pub fn encode_site_report(report: SiteReport) -> Reply { "{json.encode(report)}\n" }
+
+// No site takes fewer bytes in a list than this one does.
+const shortest_listed_site = `{"site":"::","capacity_bps":0,"recent":0}`
+
+// A reply of this size never has room for more sites, so there's no need to look up more.
+pub fn most_sites_in(reply_size: Size) -> Size { reply_size / shortest_listed_site.size }
+
+// A whole list can be far longer than its query, so this leaves out the sites that don't fit.
+pub fn encode_list(list: SiteList, query_size: Size) -> Text {
+  reply = line_of(list.cut_to(count_that_fits(list, query_size)))
+  if reply.size > query_size { panic("a query has room for the sites that were counted") }
+  reply
+}
+
+// Any query has room for the first site, so asking again from `next` always gets further.
+fn count_that_fits(list: SiteList, query_size: Size) -> Size {
+  var sites_size = 0
+  for at, listed in list.sites {
+    sites_size += json.encode(listed).size + Int(at > 0)  // A comma comes before all but the first.
+    frame = SiteList { kept: list.kept, sites: [], next: list.site_after(at + 1) }
+    if at > 0 and line_of(frame).size + sites_size > query_size { return at }
+  }
+
+  list.sites.size
+}
+
+fn line_of(list: SiteList) -> Text { "{json.encode(list)}\n" }

@@ -1,4 +1,5 @@
 import ./helpers { probe_datagram, site }
+import ./sites { ListedSite }
 import ./train { Reason }
 
 test "a probe's fields are big-endian, and what follows them is padding" {
@@ -89,4 +90,39 @@ test "the longest report is no larger than the shortest query" {
   }
 
   expect encode_report(report).size <= min_query_size
+}
+
+test "a list has `next` only when its query has no room for the rest" {
+  sites: List<ListedSite> = [
+    ListedSite { site: site("192.0.2.9"), capacity_bps: none, recent: 0 },
+    ListedSite { site: site("2001:db8::9"), capacity_bps: 1_000_000, recent: 2 },
+  ]
+  list = SiteList { kept: 2, sites, next: none }
+  start = `{"kept":2,"sites":[{"site":"192.0.2.9","capacity_bps":null,"recent":0}`
+  whole = start + `,{"site":"2001:db8::9","capacity_bps":1000000,"recent":2}]}` + "\n"
+  expect encode_list(list, whole.size) == whole
+  expect encode_list(list, whole.size - 1) == start + `],"next":"2001:db8::9"}` + "\n"
+}
+
+type QuerySize = Int where 512 <= it <= 2000
+
+test "a list's reply is the longest start of it that fits" (list: SiteList, size: QuerySize) {
+  var expected = list
+  while json.encode(expected).size + 1 > size { expected.next = expected.sites.pop()?.site }
+  expect encode_list(list, size) == json.encode(expected) + "\n"
+}
+
+test "the shortest query has room for four of the longest sites" {
+  longest = site("ffff:ffff:ffff:ffff:ffff:ffff:ffff:ffff")
+  listed = ListedSite { site: longest, capacity_bps: Int.max_value(), recent: 100_000 }
+  reply = encode_list(SiteList { kept: 100_000, sites: List.filled(5, listed), next: none }, 512)
+  expect reply.size <= 512 and json.decode<SiteList>(reply).sites.size == 4
+}
+
+test "a reply never has room for more sites than are looked up" {
+  size = each(512, 1472, 65_527)
+  shortest = ListedSite { site: site("::"), capacity_bps: 0, recent: 0 }
+  sites = List.filled(most_sites_in(size) + 1, shortest)
+  expect json.decode<SiteList>(encode_list(SiteList { kept: 0, sites, next: none }, size)).next
+    is not none
 }
