@@ -6,7 +6,7 @@ import tasks
 import server/mailbox
 import ./grouping { Judgment, Probe, Trains }
 import ./results { Results, TrainCount }
-import ./sites { SiteAddress, SiteCount, Sites }
+import ./sites { SiteAddress, SiteCount, SiteList, Sites }
 import ./train { BitsPerSecond, GapMultiple, Reason }
 
 pub data Settings {
@@ -43,12 +43,18 @@ pub data SiteReport {
 
 pub SiteReport is Json { writes_null = true }
 
-pub type Request = probe(Probe) | unreadable | query | site_query(SiteAddress)
-pub type Answer = done | report(Report) | site_report(SiteReport)
+pub type Request =
+  | probe(Probe)
+  | unreadable
+  | query
+  | site_query(SiteAddress)
+  | list_query(start: SiteAddress, limit: Size)
+
+pub type Answer = done | report(Report) | site_report(SiteReport) | site_list(SiteList)
 
 pub shared port Inbox = mailbox.Mailbox<Request, Answer>
 
-// These four return once the estimator has dealt with the call, and fail if it has stopped.
+// These five return once the estimator has dealt with the call, and fail if it has stopped.
 pub fn submit(probe: Probe) {
   claim mailbox.call<Request, Answer>.calls.size == 1
   claim before mailbox.call<Request, Answer>(_, request, _) { request == :probe(probe) }
@@ -77,6 +83,17 @@ pub fn query_site(site: SiteAddress) -> SiteReport {
   :site_report(report) = mailbox.call(Inbox, :site_query(site), is_read_only: true)
     else panic("a site query gets a site's report")
   report
+}
+
+pub fn list_sites(start: SiteAddress, limit: Size) -> SiteList {
+  claim before mailbox.call<Request, Answer>(_, request, _) { request == :list_query(start, limit) }
+  claim if succeeds {
+    last mailbox.call<Request, Answer> returned :site_list(list) and result == list
+  }
+
+  :site_list(list) = mailbox.call(Inbox, :list_query(start, limit), is_read_only: true)
+    else panic("a list query gets a list")
+  list
 }
 
 // Serves the inbox until it's canceled. It also wakes at each open train's deadline, so that a loss
@@ -167,6 +184,8 @@ fn State.handle(edit self, request: Request, now: MonotonicTime) -> Answer {
   claim match request {
     :query => identical(self, old self) and result == :report(@report())
     :site_query(site) => identical(self, old self) and result == :site_report(@site_report(site))
+    :list_query(start, limit) =>
+      identical(self, old self) and result == :site_list(@sites.list(start, limit))
     :unreadable =>
       identical(self, State { ..old self, ignored_datagrams: old @ignored_datagrams + 1 })
     :probe(_) => true
@@ -206,6 +225,7 @@ fn State.handle(edit self, request: Request, now: MonotonicTime) -> Answer {
   match request {
     :query => return :report(@report())
     :site_query(site) => return :site_report(@site_report(site))
+    :list_query(start, limit) => return :site_list(@sites.list(start, limit))
     :unreadable => @ignored_datagrams += 1
     :probe(probe) => match @trains.add(probe, now) {
       :waiting => {}

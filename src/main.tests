@@ -6,6 +6,7 @@ import server/scenarios {
 }
 import ./estimator { Report, SiteReport }
 import ./helpers { probe_datagram }
+import ./sites { ListedSite, SiteList }
 import ./train { Reason }
 
 with scenarios
@@ -132,7 +133,7 @@ fn source_of_reply(host: Host, text: Str) -> Text {
 
 // A real client's connected socket drops a reply from any other address. A simulated one doesn't.
 test "on every IPv4 address, each reply comes from the address that was asked" {
-  text = each("QUERY", "SITE")
+  text = each("QUERY", "SITE", "LIST")
   scenarios.run(main, settings: ["--listen", "0.0.0.0:8090"], () => {
     hosts: List<Host> = ["127.0.0.1", "192.0.2.7", "198.51.100.7"]
     expect tasks.map(hosts, host => source_of_reply(host, text))
@@ -141,7 +142,7 @@ test "on every IPv4 address, each reply comes from the address that was asked" {
 }
 
 test "on every IPv6 and IPv4 address, each reply comes from the address that was asked" {
-  text = each("QUERY", "SITE")
+  text = each("QUERY", "SITE", "LIST")
   scenarios.run(main, settings: ["--listen", "[::]:8090"], () => {
     hosts: List<Host> = ["::1", "2001:db8::7", "192.0.2.7"]
     expect tasks.map(hosts, host => source_of_reply(host, text))
@@ -282,9 +283,10 @@ const site_d: Host = "192.0.2.4"
 // Sends a pair of 1,250-byte probes. They measure 10 Mbit/s if they're 1 ms apart, and 1 at 10 ms.
 fn send_from(site: Host, id: u64, gap: Duration, sequences: [u16] = [0, 1], port: net.Port = 4000) {
   socket = net.listen_udp(site, port) catch e { panic("there's no socket: {e}") }
+  responder: Host = if site.has(':') { "::1" } else { "127.0.0.1" }
   for place, sequence in sequences {
     if place > 0 { _ = tasks.sleep(gap) }
-    expect Udp.send(socket, "127.0.0.1", 8090, probe_datagram(id, sequence, 2, 1250)) is :sent
+    expect Udp.send(socket, responder, 8090, probe_datagram(id, sequence, 2, 1250)) is :sent
   }
 }
 
@@ -495,6 +497,112 @@ test "a site query that's short or malformed gets no reply, and is counted" {
 
     _ = query_site(site_a)
     expect query().ignored_datagrams == 5
+  })
+}
+
+// These three are in another order as text than as numbers.
+const host_9: Host = "192.0.2.9"
+const host_10: Host = "192.0.2.10"
+const host_100: Host = "192.0.2.100"
+
+fn list(text: Str = "LIST", size: Size = 512) -> SiteList {
+  reply = ask(text.pad_end(size))
+  expect reply.size <= size
+  json.try_decode<SiteList>(reply) else panic("the list query got no list")
+}
+
+fn addresses_in(list: SiteList) -> List<Text> { list.sites.map(listed => "{listed.site}") }
+
+fn listed(address: Str, capacity_bps: Int?, recent: Size) -> ListedSite {
+  ListedSite { site: helpers.site(address), capacity_bps, recent }
+}
+
+fn whole_list(sites: [ListedSite]) -> SiteList { SiteList { kept: sites.size, sites, next: none } }
+
+test "a new responder lists no sites, however often it's asked" {
+  with_server(() => {
+    for text in ["LIST".pad_end(512), "LIST".pad_end(512, '\0'), "LIST".pad_end(512)] {
+      expect ask(text) == `{"kept":0,"sites":[]}` + "\n"
+    }
+  })
+}
+
+test "sites are listed in order of address, from any address, and asking changes nothing" {
+  with_server("--min-trains 2", () => {
+    send_from(host_10, 1, 10ms)
+    send_from(host_10, 2, 10ms)
+    send_from(host_9, 3, 1ms)
+    before = (query(), query_site(host_9), query_site(host_10), server_log(0))
+    expect ask("LIST".pad_end(512))
+      == `{"kept":2,"sites":[{"site":"192.0.2.9","capacity_bps":null,"recent":1},`
+        + `{"site":"192.0.2.10","capacity_bps":1000000,"recent":2}]}`
+        + "\n"
+
+    a = listed(host_9, none, 1)
+    b = listed(host_10, 1_000_000, 2)
+    expect list("LIST 192.0.2.10") == SiteList { kept: 2, sites: [b], next: none }
+    expect list("LIST ::ffff:192.0.2.10") == SiteList { kept: 2, sites: [b], next: none }
+    expect list("LIST 192.0.2.1") == SiteList { kept: 2, sites: [a, b], next: none }
+    expect list("LIST 192.0.2.11") == SiteList { kept: 2, sites: [], next: none }
+    expect (query(), query_site(host_9), query_site(host_10), server_log(0)) == before
+  })
+}
+
+test "IPv4 sites are listed before IPv6 ones" {
+  scenarios.run(main, settings: ["--listen", "[::]:8090"], () => {
+    send_from("2001:db8::10", 1, 1ms)
+    send_from("2001:db8::9", 2, 1ms)
+    send_from(host_9, 3, 1ms)
+    expect addresses_in(list()) == ["192.0.2.9", "2001:db8::9", "2001:db8::10"]
+    expect addresses_in(list("LIST ::")) == ["2001:db8::9", "2001:db8::10"]
+    expect addresses_in(list("LIST 2001:DB8:0:0:0:0:0:A")) == ["2001:db8::10"]
+  })
+}
+
+test "a site with no figure is listed, but not one that has only an open train" {
+  with_server("--min-trains 1 --site-age 10s", () => {
+    send_from(host_9, 1, 1ms)
+    send_from(host_10, 2, 1ms, [1, 0])
+    send_from(host_100, 3, 1ms, [0])
+    expect list() == whole_list([listed(host_9, 10_000_000, 1), listed(host_10, none, 0)])
+    wait(11s)
+    expect list()
+      == whole_list([listed(host_9, none, 0), listed(host_10, none, 0), listed(host_100, none, 0)])
+  })
+}
+
+test "a forgotten site isn't listed, and being listed doesn't save it" {
+  with_server("--min-trains 1 --max-sites 2", () => {
+    send_from(host_10, 1, 1ms)
+    send_from(host_9, 2, 1ms)
+    expect addresses_in(list("LIST 192.0.2.10")) == ["192.0.2.10"]
+    send_from(host_100, 3, 10ms)
+    expect list() == whole_list([listed(host_9, 10_000_000, 1), listed(host_100, 1_000_000, 1)])
+  })
+}
+
+test "a list query that's short or malformed gets no reply, and is counted" {
+  with_server(() => {
+    expect ask("LIST".pad_end(511)) == ""
+    for text in ["LISTS", "LIST 192.0.2.0/24", "LIST 192.0.2.9 x"] {
+      expect ask(text.pad_end(512)) == ""
+    }
+
+    expect list().kept == 0
+    expect query().ignored_datagrams == 4
+  })
+}
+
+test "following `next` finds each site once, and no reply is larger than its query" {
+  (size, replies) = each((512, 5), (1200, 2), (4000, 1))
+  with_server("--min-trains 1", () => {
+    addresses = List.filled_by(40, at => "192.0.2.{5 * at}")
+    for address in reverse addresses { send_from(net.any_host(address), 1, 1ms) }
+    var pages: List<SiteList> = [list("LIST", size)]
+    while pages.last()?.next is some(next) { pages.push(list("LIST {next}", size)) }
+    expect pages.size == replies and pages.all(page => page.kept == 40)
+    expect pages.flat_map(page => page.sites)
+      == addresses.map(address => listed(address, 10_000_000, 1))
   })
 }
 

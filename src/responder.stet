@@ -81,14 +81,16 @@ fn site_of_sender(received: sockets.Received) -> SiteAddress {
 }
 
 // Fails if the estimator has stopped.
-fn reply_to(query: Query) -> wire.Reply {
+fn reply_to(query: Query) -> Text {
   claim before estimator.query_site(site) {
     match query.topic {
-      :all_senders => false
+      :all_senders | :sites_from(_) => false
       :own_site => site == query.received.sender.endpoint()?.address.unmapped()
       :site(named) => site == named
     }
   }
+
+  claim before estimator.list_sites(start, _) { query.topic == :sites_from(start) }
 
   // The reply is the estimator's report.
   claim before wire.encode_report(report) {
@@ -99,11 +101,17 @@ fn reply_to(query: Query) -> wire.Reply {
     last estimator.query_site returned answer and identical(report, answer)
   }
 
+  claim before wire.encode_list(list, query_size) {
+    last estimator.list_sites returned answer
+      and list == answer
+      and query_size == query.received.size
+  }
+
   claim if succeeds {
-    if query.topic is :all_senders {
-      last wire.encode_report returned reply and result == reply
-    } else {
-      last wire.encode_site_report returned reply and result == reply
+    match query.topic {
+      :all_senders => last wire.encode_report returned reply and result == reply
+      :own_site | :site(_) => last wire.encode_site_report returned reply and result == reply
+      :sites_from(_) => last wire.encode_list returned reply and result == reply
     }
   }
 
@@ -111,6 +119,10 @@ fn reply_to(query: Query) -> wire.Reply {
     :all_senders => wire.encode_report(estimator.query())
     :own_site => wire.encode_site_report(estimator.query_site(site_of_sender(query.received)))
     :site(site) => wire.encode_site_report(estimator.query_site(site))
+    :sites_from(start) => {
+      size = query.received.size
+      wire.encode_list(estimator.list_sites(start, wire.most_sites_in(size)), size)
+    }
   }
 }
 
@@ -119,7 +131,9 @@ fn answer_query(socket: net.Socket, query: Query) {
   claim never uses network except [Datagrams.reply_from]
   claim Datagrams.reply_from.calls.size <= 1
   claim before Datagrams.reply_from(_, to, from, bytes) {
-    to == query.received.sender and from == query.received.sent_to and bytes.size <= 512
+    to == query.received.sender
+      and from == query.received.sent_to
+      and bytes.size <= if query.topic is :sites_from(_) { query.received.size } else { 512 }
   }
 
   claim before Datagrams.reply_from(_, _, _, bytes) {

@@ -5,13 +5,15 @@ import ./estimator { Report, SiteReport }
 import ./sites { SiteAddress, SiteList }
 import ./train { ProbeCount }
 
-// A sender's address can be forged, so a query has to be padded to the size of the longest reply.
+// A sender's address can be forged, so a query has to be padded to the size of the longest report.
 const min_query_size = 512
+
+const lowest_address: SiteAddress = :v4(0)
 
 pub data ProbeHeader { train_id: u64, sequence: u16, count: ProbeCount } where sequence < count
 
 // What a query asks about.
-pub type Topic = all_senders | own_site | site(SiteAddress)
+pub type Topic = all_senders | own_site | site(SiteAddress) | sites_from(SiteAddress)
 
 pub type Message = probe(ProbeHeader) | query(Topic)
 
@@ -29,6 +31,12 @@ pub fn parse(datagram: [u8]) -> Message? {
     result is not some(:query(:own_site | :site(_)))
   }
 
+  claim if datagram.starts_with("LIST") and datagram.size >= 512 {
+    if parse_list(datagram[4..]) is some(topic) { result == :query(topic) } else { result is none }
+  } else {
+    result is not some(:query(:sites_from(_)))
+  }
+
   claim (result is some(:probe(_)))
     == (datagram.starts_with("PROB")
       and datagram.size >= 16
@@ -43,6 +51,7 @@ pub fn parse(datagram: [u8]) -> Message? {
   if datagram.size >= min_query_size {
     if datagram.starts_with("QUERY") { return :query(:all_senders) }
     if datagram.strip_prefix("SITE") is some(rest) { return :query(try parse_site(rest)) }
+    if datagram.strip_prefix("LIST") is some(rest) { return :query(try parse_list(rest)) }
   }
 
   if not datagram.starts_with("PROB") { return none }
@@ -70,6 +79,12 @@ fn parse_site(rest: [u8]) -> Topic? {
   last = rest.find_last_where(byte => byte != ' ' and byte != 0) else return :own_site
   address = try addr.parse(try rest[..last + 1].strip_prefix(" "))
   :site(address.unmapped())
+}
+
+// Reads what follows `LIST`, which is spelled like what follows `SITE`.
+fn parse_list(rest: [u8]) -> Topic? {
+  topic = try parse_site(rest)
+  :sites_from(if topic is :site(start) { start } else { lowest_address })
 }
 
 // A proof can't see how long JSON is, so each reply's size is checked as it's made.

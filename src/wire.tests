@@ -40,7 +40,7 @@ test "a site query names its site in any standard spelling, or else means the as
   expect parse(padded(text, size: 511)) is none
 }
 
-test "anything else that begins with SITE is unreadable" {
+test "anything else that begins with SITE or LIST is unreadable" {
   text = each(
     "SITES",
     "SITE  192.0.2.1",
@@ -54,11 +54,25 @@ test "anything else that begins with SITE is unreadable" {
     "SITE".pad_end(600) + "x",
     "SITE 192.0.2.1".pad_end(600) + "x",
   )
-  expect parse(padded(text, each(' ', 0), size: 700)) is none
+  expect parse(padded(text.replace("SITE", each("SITE", "LIST")), each(' ', 0), size: 700)) is none
+}
+
+test "a list query begins at its address, or else at the lowest" {
+  (text, start) = each(
+    ("LIST", "0.0.0.0"),
+    ("LIST \0 ", "0.0.0.0"),
+    ("LIST 192.0.2.1", "192.0.2.1"),
+    ("LIST ::ffff:192.0.2.1", "192.0.2.1"),
+    ("LIST 2001:DB8:0:0:0:0:0:A", "2001:db8::a"),
+    ("LIST ::", "::"),
+  )
+  expect parse(padded(text, each(' ', 0), each(512, 65_527))) == :query(:sites_from(site(start)))
+  expect parse(padded(text, size: 511)) is none
 }
 
 test "any address can be asked about, as a reply writes it" (address: addr.Addr) {
   expect parse(padded("SITE {address}")) == :query(:site(address.unmapped()))
+  expect parse(padded("LIST {address}")) == :query(:sites_from(address.unmapped()))
 }
 
 test "the longest site report is no larger than the shortest query" {
