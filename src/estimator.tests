@@ -1,6 +1,7 @@
 import concurrency_check { Call, Timing }
 import system { FakeLog }
 import ./helpers { key, probe, site }
+import ./sites { ListedSite }
 import ./train { Arrival }
 import ./wire
 
@@ -190,7 +191,7 @@ test "a site's coarse train stays in its own window, until it ages out" {
 // The race below has three trains of two probes each, and train n measures 1/(n + 1) Gbit/s.
 // They're all coarse, and train 1 is from another site than the others.
 type TrainId = Int where 0 <= it < 3
-type Step = arrive(TrainId, is_last: Bool) | ask | ask_site_of(TrainId)
+type Step = arrive(TrainId, is_last: Bool) | ask | ask_site_of(TrainId) | ask_list
 type Steps = List<Step> where it.size <= 6
 
 fn sender_of(id: Int) -> Str {
@@ -247,6 +248,19 @@ fn Model.explains_site(self, address: Str, report: SiteReport) -> Bool {
     and report.rejected.values().sum() == rejected
 }
 
+fn Model.explains_list(self, list: SiteList) -> Bool {
+  var sites = List<ListedSite>()
+  for address in ["192.0.2.1", "192.0.2.2"] {
+    judged = [0, 1, 2].filter(id => sender_of(id) == address and @arrivals[id].size >= 2)
+    if judged.is_empty() { continue }
+    accepted = judged.filter(id => @arrivals[id][..2] == [false, true])
+    capacity_bps = accepted.get(1).map(id => 1_000_000_000 / (id + 1))
+    sites.push(ListedSite { site: site(address), capacity_bps, recent: accepted.size })
+  }
+
+  list == SiteList { kept: sites.size, sites, next: none }
+}
+
 fn Model.fits(edit self, call: Call<Step, Answer>) -> Bool {
   match call.request {
     :arrive(id, is_last) => {
@@ -256,6 +270,7 @@ fn Model.fits(edit self, call: Call<Step, Answer>) -> Bool {
     :ask => call.result is some(:report(report)) and @explains(report)
     :ask_site_of(id) =>
       call.result is some(:site_report(report)) and @explains_site(sender_of(id), report)
+    :ask_list => call.result is some(:site_list(list)) and @explains_list(list)
   }
 }
 
@@ -269,6 +284,7 @@ fn take_step(step: Step) -> Answer {
       }
       :ask => Answer.report(query())
       :ask_site_of(id) => Answer.site_report(query_site(site(sender_of(id))))
+      :ask_list => Answer.site_list(list_sites(site("0.0.0.0"), limit: 2))
     }
   } catch e {
     panic("a call failed: {e}")
@@ -300,5 +316,6 @@ test "queries that race with the first figure see a state that some order explai
     [:arrive(1, false), :arrive(1, true), :arrive(2, true), :ask],
     [:ask, :ask, :ask, :ask],
     [:ask_site_of(0), :ask_site_of(1), :ask_site_of(0), :ask_site_of(0)],
+    [:ask_list, :ask_list, :ask_list, :ask_list],
   ]))
 }
