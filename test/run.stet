@@ -20,16 +20,19 @@ fn Report.rejected_for(self, reason: Str) -> Int {
 }
 
 data SiteReport is Json { capacity_bps: Int?, accepted: Int, recent: Int }
+data ListedSite { site: Text, capacity_bps: Int?, recent: Int }
+data SiteList is Json { kept: Int, sites: List<ListedSite>, next: Text? }
 
 // The reply also shows that all earlier probes have been read, so a sender that asks often enough
 // never overflows the responder's socket.
-fn ask(socket: net.Socket, text: Str) -> Text {
-  if Udp.write(socket, text.pad_end(512)) is not :sent { panic("the query wasn't sent") }
+fn ask(socket: net.Socket, text: Str, size: Size = 512) -> Text {
+  if Udp.write(socket, text.pad_end(size)) is not :sent { panic("the query wasn't sent") }
   var reply = List<u8>()
-  if tasks.limit_waits(30s, () => Udp.receive(socket, edit reply, 512)) is not :ok(_, _) {
+  if tasks.limit_waits(30s, () => Udp.receive(socket, edit reply, 65_535)) is not :ok(_, _) {
     panic("the query got no reply")
   }
 
+  if reply.size > size { panic("a query of {size} bytes got a reply of {reply.size}") }
   reply.utf8_lossy()
 }
 
@@ -146,6 +149,29 @@ fn check_most_sites(socket: net.Socket, port: net.Port) {
   }
 }
 
+// Lists the sites that check_most_sites left, with queries of one size.
+fn check_longest_list(socket: net.Socket, query_size: Size) {
+  var sites = List<ListedSite>(), text = "LIST"
+  loop {
+    list =
+      json.try_decode<SiteList>(ask(socket, text, query_size)) else panic("the reply isn't a list")
+    if list.kept != 100_000 or list.sites.is_empty() { panic("wrong reply to {text}") }
+    sites.extend(list.sites)
+    next = list.next else break
+    text = "LIST {next}"
+  }
+
+  if sites.size != 100_000 { panic("{sites.size} sites were listed") }
+  for at, listed in sites {
+    if listed.site != loopback_site(50 + at) { panic("{listed.site} is out of place") }
+    if at % 1000 != 0 { continue }
+    report = query_site(socket, listed.site)
+    if listed.capacity_bps != report.capacity_bps or listed.recent != report.recent {
+      panic("{listed.site} isn't listed as it's reported")
+    }
+  }
+}
+
 // The log of these trains is many times what the pipe and the responder's own buffer hold.
 fn check_unread_log(socket: net.Socket) {
   _ = tasks.sleep(500ms)  // Linux turns timestamps on in the background.
@@ -202,6 +228,7 @@ fn main() {
   check_full_table(socket)
   check_largest_window(socket)
   check_most_sites(socket, port)
+  for query_size in [512, 65_507] { check_longest_list(socket, query_size) }
   if exec.stop(server, :term, 10s) is not :exited(0) { panic("the server didn't stop cleanly") }
 
   check_coarse_trains(port)
