@@ -2,6 +2,7 @@
 import addr
 import json { Json }
 import sorted { SortedMap }
+import ./addresses { AddressSet }
 import ./median
 import ./results { TrainCount }
 import ./train { BitsPerSecond, Measurement, Reason, Verdict }
@@ -26,14 +27,6 @@ pub fn SiteList.site_after(self, count: Size) -> SiteAddress? { @sites.get(count
 
 pub fn SiteList.cut_to(self, count: Size) -> SiteList {
   SiteList { kept: @kept, sites: @sites.first_items(count), next: @site_after(count) }
-}
-
-// A key that sorts IPv4 before IPv6, and each by numeric value.
-fn address_key(address: addr.Addr) -> (Bool, u64, u64) {
-  match address {
-    :v4(number) => (false, 0, number)
-    :v6(high, low) => (true, high, low)
-  }
 }
 
 // The counts are since the site was added.
@@ -98,7 +91,7 @@ pub type Sites {
   by_age: SortedMap<(MonotonicTime, Int), SiteAddress> = SortedMap.new(),
 
   // Every site in order of address, so that a list needs no sort, and only visits what it lists.
-  by_address: SortedMap<(Bool, u64, u64), SiteAddress> = SortedMap.new(),
+  by_address: AddressSet = AddressSet.new(),
 }
   claim every method {
     @min_trains == old @min_trains
@@ -213,14 +206,12 @@ pub fn Sites.rejected_for(self, address: SiteAddress, reason: Reason) -> Int {
 
 // Lists the kept sites from `start` on, and stops after `limit` of them.
 pub fn Sites.list(self, start: SiteAddress, limit: Size) -> SiteList {
-  var sites = List<ListedSite>()
-  for entry in @by_address.iter().at_least(address_key(start)) {
-    site = entry.value
-    if sites.size == limit { return SiteList { kept: @kept.size, sites, next: site } }
-    sites.push(ListedSite { site, capacity_bps: @figure(site), recent: @recent(site) })
-  }
+  found = @by_address.first_from(start, limit + 1)
+  sites = found.first_items(limit).map(site => {
+    ListedSite { site, capacity_bps: @figure(site), recent: @recent(site) }
+  })
 
-  SiteList { kept: @kept.size, sites, next: none }
+  SiteList { kept: @kept.size, sites, next: found.get(limit) }
 }
 
 // When the next train will age out.
@@ -302,7 +293,7 @@ pub fn Sites.record(edit self, address: SiteAddress, verdict: Verdict) {
     }
 
     _ = @remove(first)
-    _ = @by_address.remove(address_key(first))
+    @by_address.remove(first)
   }
 
   prove if verdict is :rejected(_) {
@@ -311,7 +302,7 @@ pub fn Sites.record(edit self, address: SiteAddress, verdict: Verdict) {
     }
   }
 
-  if not @kept.has(address) { _ = @by_address.put(address_key(address), address) }
+  if not @kept.has(address) { @by_address.add(address) }
   turn = @counted
   @counted += 1
   var site = if @kept.has(address) { @remove(address) } else { Site { turn } }
