@@ -146,6 +146,7 @@ pub fn run(settings: Settings) {
 type State { trains: Trains, results: Results, sites: Sites, ignored_datagrams: Int = 0 }
   // Each train that has begun is either open or counted, and only once.
   claim @trains.begun == @trains.open_count() + @results.judged_count()
+  claim @sites.is_indexed()
 
 spec fn State.follows(self, settings: Settings) -> Bool {
   @trains.gap_multiple == settings.gap_multiple

@@ -90,7 +90,9 @@ fn reply_to(query: Query) -> Text {
     }
   }
 
-  claim before estimator.list_sites(start, _) { query.topic == :sites_from(start) }
+  claim before estimator.list_sites(start, limit) {
+    query.topic == :sites_from(start) and (query.received.size < 512 or limit > 0)
+  }
 
   // The reply is the estimator's report.
   claim before wire.encode_report(report) {

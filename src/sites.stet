@@ -22,10 +22,24 @@ pub data SiteList { kept: Size, sites: List<ListedSite>, next: SiteAddress? }
 
 pub SiteList is Json
 
+// Whether this has the first sites of `whole`, and `next` is the first that it leaves out.
+pub spec fn SiteList.is_start_of(self, whole: SiteList) -> Bool {
+  @kept == whole.kept
+    and @sites.size <= whole.sites.size
+    and @sites == whole.sites[..@sites.size]
+    and if @sites.size < whole.sites.size {
+      @next == whole.sites[@sites.size].site
+    } else {
+      @next == whole.next
+    }
+}
+
 // The site that follows the first `count` of the list.
 pub fn SiteList.site_after(self, count: Size) -> SiteAddress? { @sites.get(count)?.site else @next }
 
 pub fn SiteList.cut_to(self, count: Size) -> SiteList {
+  claim result.is_start_of(self) and result.sites.size == min(count, @sites.size)
+
   SiteList { kept: @kept, sites: @sites.first_items(count), next: @site_after(count) }
 }
 
@@ -118,6 +132,16 @@ pub type Sites {
       and site.accepted_at.size > 0
       and entry.key == (site.accepted_at.items()[0], site.turn)
   }
+  claim every pub method {
+    if (old self).is_indexed() { @is_indexed() }
+  }
+
+// This is false while a site is taken out to be changed, since it stays in `by_address`.
+pub spec fn Sites.is_indexed(self) -> Bool {
+  every address: addr.Addr {
+    @by_address.has(address) == (address == address.unmapped() and @kept.has(address))
+  }
+}
 
 // A site's recent trains, oldest first, and when each was accepted.
 spec fn Sites.trains_of(self, address: SiteAddress) -> [Measurement] {
@@ -171,6 +195,7 @@ pub fn Sites.new(
   require max_age > 0s
   claim result.min_trains == min_trains and result.window == window
   claim result.max_age == max_age and result.max_sites == max_sites and result.kept.is_empty()
+  claim result.is_indexed()
 
   Sites { min_trains, window, max_age, max_sites }
 }
@@ -204,14 +229,53 @@ pub fn Sites.rejected_for(self, address: SiteAddress, reason: Reason) -> Int {
   @kept.get(address)?.rejected.get(reason) else 0
 }
 
+// Whether `list` is right for a query that begins at `start`.
+spec fn Sites.are_listed_by(self, list: SiteList, start: SiteAddress) -> Bool {
+  list.kept == @kept.size
+    and (every later in 0..list.sites.size {
+      every earlier in 0..later { list.sites[earlier].site.is_before(list.sites[later].site) }
+    })
+    and (every listed in list.sites {
+      @kept.has(listed.site)
+        and list.covers(listed.site, start)
+        and listed.capacity_bps == @figure(listed.site)
+        and listed.recent == @recent(listed.site)
+    })
+    and (every address, _ in @kept {
+      if list.covers(address, start) {
+        any listed in list.sites { listed.site == address }
+      }
+    })
+    and if list.next is some(next) { @kept.has(next) and not next.is_before(start) }
+}
+
+spec fn SiteList.covers(self, address: SiteAddress, start: SiteAddress) -> Bool {
+  not address.is_before(start) and if @next is some(next) { address.is_before(next) }
+}
+
 // Lists the kept sites from `start` on, and stops after `limit` of them.
 pub fn Sites.list(self, start: SiteAddress, limit: Size) -> SiteList {
+  proved require @is_indexed()
+  claim @are_listed_by(result, start)
+  claim result.sites.size <= limit and (result.next is none or result.sites.size == limit)
+
   found = @by_address.first_from(start, limit + 1)
   sites = found.first_items(limit).map(site => {
     ListedSite { site, capacity_bps: @figure(site), recent: @recent(site) }
   })
 
   SiteList { kept: @kept.size, sites, next: found.get(limit) }
+}
+
+// A list that's cut short to fit its reply is still right.
+pub proof fn Sites.start_of_list_is_right(
+  self,
+  list: SiteList,
+  part: SiteList,
+  start: SiteAddress,
+) {
+  require @are_listed_by(list, start) and part.is_start_of(list)
+  claim @are_listed_by(part, start)
 }
 
 // When the next train will age out.
@@ -335,7 +399,7 @@ fn Sites.remove(edit self, address: SiteAddress) -> Site {
   }
 
   claim every _, other in @kept { other.place() != result.place() }
-  claim @now == old @now and @counted == old @counted
+  claim @now == old @now and @counted == old @counted and identical(@by_address, old @by_address)
 
   site = @kept.swap_remove(address) else panic("only a site that's kept is removed")
   _ = @line.remove(site.place())
@@ -352,7 +416,7 @@ fn Sites.insert(edit self, address: SiteAddress, take site: Site) {
     other == address or identical(@kept.get(other), (old @kept).get(other))
   }
 
-  claim @now == old @now and @counted == old @counted
+  claim @now == old @now and @counted == old @counted and identical(@by_address, old @by_address)
 
   _ = @line.put(site.place(), address)
   if site.accepted_at.first() is some(oldest) { _ = @by_age.put((oldest, site.turn), address) }

@@ -83,6 +83,12 @@ fn parse_site(rest: [u8]) -> Topic? {
 
 // Reads what follows `LIST`, which is spelled like what follows `SITE`.
 fn parse_list(rest: [u8]) -> Topic? {
+  claim (result is none) == (parse_site(rest) is none)
+  claim if parse_site(rest) is some(:site(address)) { result == :sites_from(address) }
+  claim if is_padding(rest) {
+    result is some(:sites_from(start)) and every site: SiteAddress { not site.is_before(start) }
+  }
+
   topic = try parse_site(rest)
   :sites_from(if topic is :site(start) { start } else { lowest_address })
 }
@@ -100,23 +106,27 @@ const shortest_listed_site = `{"site":"::","capacity_bps":0,"recent":0}`
 // A reply of this size never has room for more sites, so there's no need to look up more.
 pub fn most_sites_in(reply_size: Size) -> Size { reply_size / shortest_listed_site.size }
 
-// A whole list can be far longer than its query, so this leaves out the sites that don't fit.
 pub fn encode_list(list: SiteList, query_size: Size) -> Text {
-  reply = line_of(list.cut_to(count_that_fits(list, query_size)))
+  claim result == line_of(cut_to_fit(list, query_size)) and result.size <= query_size
+
+  reply = line_of(cut_to_fit(list, query_size))
   if reply.size > query_size { panic("a query has room for the sites that were counted") }
   reply
 }
 
-// Any query has room for the first site, so asking again from `next` always gets further.
-fn count_that_fits(list: SiteList, query_size: Size) -> Size {
+// A whole list can be far longer than its query, so this leaves out the sites that don't fit. Any
+// query has room for the first, so asking again from `next` always gets further.
+fn cut_to_fit(list: SiteList, query_size: Size) -> SiteList {
+  claim result.is_start_of(list) and result.sites.is_empty() == list.sites.is_empty()
+
   var sites_size = 0
   for at, listed in list.sites {
     sites_size += json.encode(listed).size + Int(at > 0)  // A comma comes before all but the first.
     frame = SiteList { kept: list.kept, sites: [], next: list.site_after(at + 1) }
-    if at > 0 and line_of(frame).size + sites_size > query_size { return at }
+    if at > 0 and line_of(frame).size + sites_size > query_size { return list.cut_to(at) }
   }
 
-  list.sites.size
+  list
 }
 
 fn line_of(list: SiteList) -> Text { "{json.encode(list)}\n" }
