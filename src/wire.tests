@@ -140,3 +140,9 @@ test "a reply never has room for more sites than are looked up" {
   expect json.decode<SiteList>(encode_list(SiteList { kept: 0, sites, next: none }, size)).next
     is not none
 }
+
+test "a list writes an address as a site query's reply does" (address: SiteAddress) {
+  listed = ListedSite { site: address, capacity_bps: none, recent: 0 }
+  reply = encode_list(SiteList { kept: 2, sites: [listed], next: address }, 512)
+  expect reply.contains("\"site\":\"{address}\"") and reply.contains("\"next\":\"{address}\"")
+}
