@@ -44,14 +44,34 @@ print(s.recv(512).decode(), end="")
 END
 ```
 
+This prints every kept site, with its figure and how many of its trains are recent:
+
+```sh
+python3 - <<'END'
+import json, socket
+s = socket.socket(socket.AF_INET, socket.SOCK_DGRAM)
+s.connect(("127.0.0.1", 9000))
+s.settimeout(2)
+query = "LIST"
+while True:
+    s.send(query.encode().ljust(1200))
+    reply = json.loads(s.recv(1200))
+    for entry in reply["sites"]:
+        print(entry["site"], entry["capacity_bps"], entry["recent"])
+    if "next" not in reply:
+        break
+    query = "LIST " + reply["next"]
+END
+```
+
 Each train's estimate or rejection, and each published figure, is logged to standard error. An
 accepted train's line also has `spread_ns`, the nanoseconds from its first arrival to its last.
 Each accepted train after which its site has a figure adds a `site figure` line, with `site` and
 `capacity_bps`. Ageing logs nothing.
 
-Nothing is saved. Anyone who can reach the port can ask about any site, and can send trains from a
-forged address and so move its figure or take its place. So put the responder behind a firewall that
-admits only your senders and clients.
+Nothing is saved. Anyone who can reach the port can list the sites' addresses and ask about any
+site, and can send trains from a forged address and so move its figure or take its place. So put the
+responder behind a firewall that admits only your senders and clients.
 
 Arrivals are stamped by the kernel, to the microsecond. So an accepted train whose spread is under
 100 microseconds is *coarse*: it counts toward the figure, but its estimate can be far off. Pairs of
@@ -107,6 +127,23 @@ accepted train is oldest.
 - A forgotten site loses its estimates and counts, so it has a null figure and 0 for all but `open`.
   Its open trains carry on, and its judged trains are still remembered.
 
+A **list query** is `LIST`, padded as a site query is. A space and an address may follow `LIST`,
+spelled as in a site query. The list then begins at that address, whether or not it's kept. Any
+other datagram that begins with `LIST` is ignored. The reply is one line of JSON:
+
+    {"kept":2,"sites":[{"site":"192.0.2.9","capacity_bps":null,"recent":1},{"site":"192.0.2.10","capacity_bps":1000000,"recent":2}]}
+
+| Field | Meaning |
+|-|-|
+| `kept` | How many sites are kept, wherever the list begins |
+| `sites` | The kept sites, even those with no figure. IPv4 comes before IPv6, and each goes by numeric value. Their fields are as a site query gives them |
+| `next` | The first site that didn't fit. It's there only if the list was cut short |
+
+A reply is never larger than its query, so it has only as many sites as fit: about 8 in 512 bytes,
+and at least 4. **If it has `next`, send `LIST` with that address for more.** More padding gets more
+sites at once, though a datagram that's too large for the path is fragmented, and easier to lose.
+Each reply is of its own moment, so a site that's added or forgotten between two may be missed.
+
 A **query about all senders** is `QUERY`, padded with anything to at least 512 bytes. Its figure
 mixes every site's trains and doesn't age, so it describes a path only if just one site sends:
 
@@ -134,10 +171,11 @@ train is forgotten, a probe with its id begins a new one.
 ## What's proved, and what's tested
 
 Proved, for every input:
-- **Reading.** A datagram is taken for a probe or either query exactly when it's laid out as above,
+- **Reading.** A datagram is taken for a probe or a query exactly when it's laid out as above,
   and reading its fields never crashes. Each probe is handed on with the fields that were parsed,
   and the sender, size and timestamp that the socket gave. A site query is handed on with the site
-  that it names, or else its sender's.
+  that it names, or else its sender's. A list query is handed on with the address that it names, or
+  else the lowest.
 - **Grouping.** The list that's judged is all that came of that train while it was open, in the
   order that the estimator got it, and it's judged with `--gap-multiple`. A probe never joins
   another train, or one whose time is up.
@@ -157,7 +195,7 @@ Proved, for every input:
   them. There's a figure exactly when `--min-trains` have been accepted.
 - **Its `coarse`** is exactly how many of those same trains had a spread under 100 microseconds.
 - **Nothing moves those two** but the last probe of an accepted train. A rejected
-  train, a timeout, a late probe and an unreadable datagram all leave them alone, and neither
+  train, a timeout, a late probe and an unreadable datagram all leave them alone, and no
   query changes anything.
 - **A site's figure** is the median of its own recent trains, and is one of them. There's a figure
   exactly when `--min-trains` are recent. An accepted train joins only its sender's site, and leaves
@@ -168,11 +206,16 @@ Proved, for every input:
 - **Room.** At most `--max-sites` are kept. A site is forgotten only when it's the first in line and
   a new one needs its place. A train's site is left out only when the train is rejected, every place
   is taken, and the first in line has a recent train.
+- **A list** has exactly the kept sites from where it begins up to its `next`, or to the end if it
+  has none. They're in order, each once, with the figure and `recent` that a site query would give.
+  Its `next` is a kept site, and comes after at least one that's listed, so following it finds them
+  all. `kept` is how many are kept.
 - **Sending.** Nothing is sent but replies. Each goes to a query's sender, from the address that the
   query was sent to. The task that answers a query sends one datagram at most.
 
-Checked at run time: that a reply is at most 512 bytes, and so no larger than its query. A longer
-one wouldn't be sent. That the longest possible report of each kind fits is tested.
+Checked at run time: that a list is no larger than its query, and that any other reply is at most
+512 bytes, and so no larger than its own. A longer one wouldn't be sent. That the longest possible
+report of each kind fits is tested, as is that a list has just as many sites as fit.
 
 The proofs stop at the socket, the clocks, the mailbox, the pool of tasks and the JSON. So these are
 only tested:
@@ -182,7 +225,7 @@ only tested:
   straggler not counting as a second train is only tested, as is the table's size of 4,096.
 - That the bytes that are parsed are the whole of the datagram that came.
 - That the estimator wakes at a deadline, and that the timestamps are the kernel's.
-- Which spellings of an address are read, and how the reply's `site` is written.
+- Which spellings of an address are read, and how a reply's `site` and `next` are written.
 - Reading the options and their defaults, the reply's JSON, the log, and shutting down.
 
 The tests run on a simulated network and on loopback, and never across a real bottleneck.
@@ -192,4 +235,5 @@ The tests run on a simulated network and on loopback, and never across a real bo
 In src/, `responder` reads the socket and `wire` parses what comes. `estimator` is the task that
 owns the state: `grouping` holds its open trains, `train` judges each one, and `results` keeps the
 counts and the figure for all senders. `sites` keeps each site's own. Both take their figures from a
-`window`, with `median`. test/run.stet tries the built program.
+`window`, with `median`. `addresses` keeps the sites in order for a list. test/run.stet tries the
+built program.
