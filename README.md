@@ -170,36 +170,33 @@ train is forgotten, a probe with its id begins a new one.
 
 ## What's proved, and what's tested
 
+The proofs are about what the responder does with a datagram once it has read it. So below, a probe
+has "come" when it's been read, and timeouts and ages run on that time. Gaps and spreads use the
+kernel's timestamps.
+
 Proved, for every input:
 - **Reading.** A datagram is taken for a probe or a query exactly when it's laid out as above,
-  and reading its fields never crashes. Each probe is handed on with the fields that were parsed,
-  and the sender, size and timestamp that the socket gave. A site query is handed on with the site
-  that it names, or else its sender's. A list query is handed on with the address that it names, or
-  else the lowest.
-- **Grouping.** The list that's judged is all that came of that train while it was open, in the
-  order that the estimator got it, and it's judged with `--gap-multiple`. A probe never joins
-  another train, or one whose time is up.
+  and reading its fields never crashes. A probe keeps its own fields, sender, size and timestamp.
+- **Grouping.** A train is judged on all of its probes that came while it was open, in the order
+  that they came. A probe never joins another train, or one whose time is up.
 - **Ending.** A train ends only when it has as many probes as its first promised, when
-  `--train-timeout` has passed, or when it's the oldest in a full table and another begins.
-- **Judging.** A train is accepted exactly when every probe came once, in order and alike, time
-  moved forward and never back, and no gap is beyond the multiple of the median gap. Otherwise it
-  gets the first reason in the table that applies, unless it's crowded out. Judging it never
-  crashes.
-- **The estimate** is its packet bits, times one less than its count, over its spread, rounded down
-  to a bit per second. The arithmetic can't overflow for any spread.
-- **Counting.** The trains that have begun are always as many as the open, the accepted and the
-  rejected together, and each rejection adds one to its own reason alone. A probe is ignored exactly
-  when its train isn't open and is remembered as judged. However a train ends, its time to be
-  forgotten is set to a minute or `--train-timeout` later, whichever is longer, and never put off.
+  `--train-timeout` has passed, or when it's crowded out as the oldest open train.
+- **Judging.** A train that isn't crowded out is accepted exactly when, by its end, every probe came
+  once, in order and alike, time moved forward and never back, and no gap is beyond `--gap-multiple`
+  median gaps. Otherwise it gets the first reason in the table that applies. Judging never crashes.
+- **Late probes.** A probe is ignored exactly when its train isn't open and is still remembered. So
+  a copy that comes after a train's last probe doesn't get it rejected. A judged train is forgotten
+  no later than a minute or `--train-timeout` after it ends, whichever is longer.
+- **The estimate** is a train's packet bits, times one less than its count, over its spread, rounded
+  down to a bit per second. The arithmetic can't overflow for any spread.
+- **Counting.** The open, accepted and rejected trains always add up to those that have begun. Each
+  rejection counts under its own reason alone.
 - **`QUERY`'s figure** is the median of the latest `--window` accepted estimates, and is one of
-  them. There's a figure exactly when `--min-trains` have been accepted.
-- **Its `coarse`** is exactly how many of those same trains had a spread under 100 microseconds.
-- **Nothing moves those two** but the last probe of an accepted train. A rejected
-  train, a timeout, a late probe and an unreadable datagram all leave them alone, and no
-  query changes anything.
+  them. There's a figure exactly when `--min-trains` have been accepted. `coarse` is exactly how
+  many of those same trains are coarse. Only an accepted train changes either.
 - **A site's figure** is the median of its own recent trains, and is one of them. There's a figure
-  exactly when `--min-trains` are recent. An accepted train joins only its sender's site, and leaves
-  it exactly when `--site-age` has passed, `--window` more have joined, or the site is forgotten.
+  exactly when at least `--min-trains` are recent. An accepted train stays recent until `--site-age`
+  has passed, its site has `--window` newer ones, or its site is forgotten, and no longer.
 - **A rejected train changes no site's figure,** and adds or removes no site's recent train.
 - **A site's counts.** `recent`, `coarse` and `open` are exactly as above. Each judged train adds
   one to its own site's `accepted` or to its own reason, unless there's no room for that site.
@@ -208,25 +205,28 @@ Proved, for every input:
   is taken, and the first in line has a recent train.
 - **A list** has exactly the kept sites from where it begins up to its `next`, or to the end if it
   has none. They're in order, each once, with the figure and `recent` that a site query would give.
-  Its `next` is a kept site, and comes after at least one that's listed, so following it finds them
-  all. `kept` is how many are kept.
+  `kept` is how many are kept. Following `next` always gets further, so it finds every site that
+  stays kept while you ask.
+- **Asking** changes nothing. A site query's reply is about the site that it names, or else the
+  asker's. A list begins at the address that its query names, or else the lowest.
 - **Sending.** Nothing is sent but replies. Each goes to a query's sender, from the address that the
-  query was sent to. The task that answers a query sends one datagram at most.
+  query was sent to.
 
-Checked at run time: that a list is no larger than its query, and that any other reply is at most
-512 bytes, and so no larger than its own. A longer one wouldn't be sent. That the longest possible
-report of each kind fits is tested, as is that a list has just as many sites as fit.
+Checked on every reply: that it's no larger than its query. A larger one wouldn't be sent.
 
-The proofs stop at the socket, the clocks, the mailbox, the pool of tasks and the JSON. So these are
-only tested:
-- That the mailbox delivers each probe once and in order, that each query gets one task and its own
-  answer, and that queries racing with arrivals see a state that some order explains.
-- That a judged train isn't forgotten early to make room, unless 65,536 more are judged. So a
-  straggler not counting as a second train is only tested, as is the table's size of 4,096.
-- That the bytes that are parsed are the whole of the datagram that came.
-- That the estimator wakes at a deadline, and that the timestamps are the kernel's.
-- Which spellings of an address are read, and how a reply's `site` and `next` are written.
-- Reading the options and their defaults, the reply's JSON, the log, and shutting down.
+Only tested:
+- That each query gets a reply at all, that it gets just one, and that it isn't another query's.
+- That each datagram is read whole, and that each probe is used just once and in the order that it
+  was read.
+- That queries racing with probes see a state that some order of them explains.
+- That a judged train isn't forgotten early, unless 65,536 more are judged. So it's only tested that
+  a late probe doesn't count as a second train.
+- That 4,096 trains can be open, and that unreadable datagrams count in `ignored_datagrams`.
+- That a loss is logged on time even if nothing else arrives, and that the timestamps are the
+  kernel's.
+- That the longest possible replies fit their queries, and that a list has as many sites as fit.
+- The replies' JSON, and how addresses are read and written, in `next` too.
+- Reading the options and their defaults, the log, and shutting down.
 
 The tests run on a simulated network and on loopback, and never across a real bottleneck.
 
