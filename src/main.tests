@@ -280,13 +280,20 @@ const site_b: Host = "192.0.2.2"
 const site_c: Host = "192.0.2.3"
 const site_d: Host = "192.0.2.4"
 
-// Sends a pair of 1,250-byte probes. They measure 10 Mbit/s if they're 1 ms apart, and 1 at 10 ms.
-fn send_from(site: Host, id: u64, gap: Duration, sequences: [u16] = [0, 1], port: net.Port = 4000) {
+// Sends a pair of probes. At 1,250 bytes they measure 10 Mbit/s if they're 1 ms apart, and 1 at 10.
+fn send_from(
+  site: Host,
+  id: u64,
+  gap: Duration,
+  sequences: [u16] = [0, 1],
+  port: net.Port = 4000,
+  size: Size = 1250,
+) {
   socket = net.listen_udp(site, port) catch e { panic("there's no socket: {e}") }
   responder: Host = if site.has(':') { "::1" } else { "127.0.0.1" }
   for place, sequence in sequences {
     if place > 0 { _ = tasks.sleep(gap) }
-    expect Udp.send(socket, responder, 8090, probe_datagram(id, sequence, 2, 1250)) is :sent
+    expect Udp.send(socket, responder, 8090, probe_datagram(id, sequence, 2, size)) is :sent
   }
 }
 
@@ -578,6 +585,64 @@ test "a forgotten site isn't listed, and being listed doesn't save it" {
     expect addresses_in(list("LIST 192.0.2.10")) == ["192.0.2.10"]
     send_from(host_100, 3, 10ms)
     expect list() == whole_list([listed(host_9, 10_000_000, 1), listed(host_100, 1_000_000, 1)])
+  })
+}
+
+// What follows the message on each `site left out` line.
+fn left_out_lines() -> List<Text> {
+  server_log(0).filter_map(line => line.cut_text("site left out ").1.map(rest => "{rest}"))
+}
+
+test "one site too many is left out, and the others get their figures" {
+  with_server("--min-trains 2 --max-sites 2", () => {
+    for round in 0..3 {
+      for site in [host_9, host_10, host_100] { send_from(site, u64(round), 1ms) }
+    }
+
+    for site in [host_9, host_10] {
+      report = query_site(site)
+      expect report.capacity_bps == 10_000_000 and report.accepted == 3 and report.recent == 3
+    }
+
+    expect query_site(host_100) == blank_report(host_100, min_trains: 2)
+    expect list() == whole_list([listed(host_9, 10_000_000, 3), listed(host_10, 10_000_000, 3)])
+    expect query().accepted == 9
+    expect left_out_lines() == List<Text>.filled(3, `site="192.0.2.100"`)
+  })
+}
+
+test "1,000 strangers don't erase a site's figure" {
+  set_time_limit(120s)
+  with_server(() => {
+    for id in 0..5 { send_from(host_9, u64(id), 1ms) }
+    for n in 0..1000 {
+      send_from(net.any_host("127.1.{n / 256}.{n % 256}"), 1, 1ms, size: 16)
+    }
+
+    report = query_site(host_9)
+    expect report.capacity_bps == 10_000_000 and report.recent == 5
+    expect list().kept == 1000
+    expect left_out_lines() == [`site="127.1.3.231"`]
+  })
+}
+
+test "a site is left out, whatever its verdict, until the first in line has aged out" {
+  with_server("--min-trains 1 --max-sites 2 --site-age 10s", () => {
+    start = Clock.monotonic()
+    send_from(host_9, 1, 1ms)
+    wait_until(start + 5s)
+    send_from(host_10, 2, 1ms)
+    wait_until(start + 8s)
+    send_from(host_100, 3, 1ms)
+    send_from(host_100, 4, 1ms, [1, 0])
+    wait_until(start + 11s)
+    expect left_out_lines() == List<Text>.filled(2, `site="192.0.2.100"`)
+
+    send_from(host_100, 5, 10ms)
+    expect list() == whole_list([listed(host_10, 10_000_000, 1), listed(host_100, 1_000_000, 1)])
+    c = query_site(host_100)
+    expect c.accepted == 1 and c.rejected.get("reordered") == 0
+    expect left_out_lines().size == 2
   })
 }
 
