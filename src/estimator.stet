@@ -200,6 +200,17 @@ fn State.handle(edit self, request: Request, now: MonotonicTime) -> Answer {
         @trains.gap_multiple,
       ) is :accepted(_)
 
+  // Nothing moves a site's figure but the last probe of its own train, when that's accepted.
+  claim every site: SiteAddress {
+    @sites.trains_of(site) == (old @sites).trains_of(site)
+      or request is :probe(probe)
+        and site == probe.train.sender.address.unmapped()
+        and train.judge(
+          (old @trains).arrivals_of(probe.train) + [probe.arrival],
+          @trains.gap_multiple,
+        ) is :accepted(_)
+  }
+
   claim if request is :probe(probe) {
     Trains.add.calls.size == 1
       and every Trains.add(_, added, time) returned outcome {

@@ -136,6 +136,13 @@ pub type Sites {
     if (old self).is_indexed() { @is_indexed() }
   }
 
+  // A site that has a recent train is never forgotten.
+  claim every pub method {
+    every address: SiteAddress {
+      if (old self).recent(address) > 0 { @kept.has(address) }
+    }
+  }
+
 // This is false while a site is taken out to be changed, since it stays in `by_address`.
 pub spec fn Sites.is_indexed(self) -> Bool {
   every address: addr.Addr {
@@ -144,7 +151,7 @@ pub spec fn Sites.is_indexed(self) -> Bool {
 }
 
 // A site's recent trains, oldest first, and when each was accepted.
-spec fn Sites.trains_of(self, address: SiteAddress) -> [Measurement] {
+pub spec fn Sites.trains_of(self, address: SiteAddress) -> [Measurement] {
   if @kept.get(address) is some(site) { site.recent.trains() } else { [] }
 }
 

@@ -48,7 +48,7 @@ fn Model.record(edit self, address: SiteAddress, verdict: Verdict) {
 
   if @kept.size == @max_sites {
     first = @first_in_line()
-    if verdict is :rejected(_) and not @recent_of(first).is_empty() { return }
+    if not @recent_of(first).is_empty() { return }
     @kept.retain(each => each.address != first)
   }
 
