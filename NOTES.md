@@ -21,9 +21,10 @@
    accepted train is coarse when its spread is under 100 microseconds.
 9. A site's figure is the median of its own recent trains. No other site's train is ever in it, nor
    one that has aged out.
-10. A rejected train never changes any site's figure.
+10. Only an accepted train of its own, or ageing, changes a site's figure.
 11. Every kept site can be found by listing, and no reply has a site twice or out of order.
 12. A listed site's figure is the one that a site query would give at that moment.
+13. A site that has a recent train is never forgotten.
 
 ## Other rules
 - The median of an even number of values is the lower middle one, for gaps and for estimates. So the
@@ -34,8 +35,8 @@
 - A site's train is recent while it's among that site's latest `--window` accepted trains, and less
   than `--site-age` has passed since it was accepted. A change of date doesn't age it.
 - A site has a figure only while `--min-trains` of its trains are recent.
-- At most `--max-sites` sites are kept. An accepted train always gets its site a place, and a
-  rejected one never takes the place of a site that has a recent train.
+- At most `--max-sites` sites are kept. Whatever its train's verdict, a new site takes the place of
+  the first in line only if that site has no recent train. Otherwise it's left out.
 - In the line to be forgotten, trains that are judged at the same instant count in the order that
   they were judged. Neither a query nor a rejected train moves a site that's kept.
 - A train that's lost or crowded out counts for the site that sent it, at the time that it's judged.

@@ -67,11 +67,16 @@ END
 Each train's estimate or rejection, and each published figure, is logged to standard error. An
 accepted train's line also has `spread_ns`, the nanoseconds from its first arrival to its last.
 Each accepted train after which its site has a figure adds a `site figure` line, with `site` and
-`capacity_bps`. Ageing logs nothing.
+`capacity_bps`. Each train whose site there's no room for adds a `site left out` line, with `site`,
+after its other lines. Ageing logs nothing.
+
+**If the log shows that real sites are left out, raise `--max-sites`.** A site keeps its place for
+as long as it has a recent train, whoever it is. So strangers can hold all the free places, with one
+accepted train for each address every `--site-age`.
 
 Nothing is saved. Anyone who can reach the port can list the sites' addresses and ask about any
-site, and can send trains from a forged address and so move its figure or take its place. So put the
-responder behind a firewall that admits only your senders and clients.
+site, and can send trains from a forged address and so move its figure. So put the responder behind
+a firewall that admits only your senders and clients.
 
 Arrivals are stamped by the kernel, to the microsecond. So an accepted train whose spread is under
 100 microseconds is *coarse*: it counts toward the figure, but its estimate can be far off. Pairs of
@@ -121,9 +126,8 @@ A site is added when one of its trains is judged, whatever the verdict. When `--
 a new one needs the place of the first in line to be forgotten. First come the sites whose
 `accepted` is 0, earliest added first. Then come the rest, beginning with the one whose latest
 accepted train is oldest.
-- An accepted train always takes that place.
-- A rejected train takes it only if that site has no recent train. Otherwise its own site isn't
-  added, and it counts only in `QUERY`'s reply.
+- The new site takes that place only if the first in line has no recent train. Otherwise it's left
+  out, and its train counts only in `QUERY`'s reply, even if it was accepted.
 - A forgotten site loses its estimates and counts, so it has a null figure and 0 for all but `open`.
   Its open trains carry on, and its judged trains are still remembered.
 
@@ -195,14 +199,15 @@ Proved, for every input:
   them. There's a figure exactly when `--min-trains` have been accepted. `coarse` is exactly how
   many of those same trains are coarse. Only an accepted train changes either.
 - **A site's figure** is the median of its own recent trains, and is one of them. There's a figure
-  exactly when at least `--min-trains` are recent. An accepted train stays recent until `--site-age`
-  has passed, its site has `--window` newer ones, or its site is forgotten, and no longer.
-- **A rejected train changes no site's figure,** and adds or removes no site's recent train.
+  exactly when at least `--min-trains` are recent. An accepted train whose site isn't left out stays
+  recent until `--site-age` has passed or its site has `--window` newer ones, and no longer.
+- **Only its own accepted train, or ageing, changes a site's figure.** Nothing else adds or removes
+  one of its recent trains.
 - **A site's counts.** `recent`, `coarse` and `open` are exactly as above. Each judged train adds
   one to its own site's `accepted` or to its own reason, unless there's no room for that site.
-- **Room.** At most `--max-sites` are kept. A site is forgotten only when it's the first in line and
-  a new one needs its place. A train's site is left out only when the train is rejected, every place
-  is taken, and the first in line has a recent train.
+- **Room.** At most `--max-sites` are kept. A site that has a recent train is never forgotten. Any
+  other is forgotten only when it's the first in line and a new one needs its place. A train's site
+  is left out only when it's new, every place is taken, and the first in line has a recent train.
 - **A list** has exactly the kept sites from where it begins up to its `next`, or to the end if it
   has none. They're in order, each once, with the figure and `recent` that a site query would give.
   `kept` is how many are kept. Following `next` always gets further, so it finds every site that

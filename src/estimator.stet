@@ -257,7 +257,7 @@ fn record(edit results: Results, edit sites: Sites, judgment: Judgment) {
 
   site = judgment.train.site()
   results.record(judgment.verdict)
-  sites.record(site, judgment.verdict)
+  has_place = sites.record(site, judgment.verdict)
   sender = judgment.train.sender
   id = judgment.train.id
   match judgment.verdict {
@@ -285,6 +285,8 @@ fn record(edit results: Results, edit sites: Sites, judgment: Judgment) {
       }
     }
   }
+
+  if not has_place { logging.info("site left out", [("site", "{site}")]) }
 }
 
 fn State.report(self) -> Report {

@@ -7,14 +7,19 @@ import ./wire
 
 with Inbox = mailbox.new(), Log = FakeLog.new()
 
-fn with_estimator<R>(min_trains: TrainCount = 2, window: TrainCount = 10, f: fn() -> R) -> R {
+fn with_estimator<R>(
+  min_trains: TrainCount = 2,
+  window: TrainCount = 10,
+  max_sites: SiteCount = 1000,
+  f: fn() -> R,
+) -> R {
   settings = Settings {
     min_trains,
     window,
     gap_multiple: 3,
     train_timeout: 5s,
     site_age: 10m,
-    max_sites: 1000,
+    max_sites,
   }
 
   tasks.cancel_when(f, () => run(settings))
@@ -60,6 +65,27 @@ test "a site's logged figure is of its own trains, whatever their port or their 
   expect Log.lines.filter(line => line.contains("site figure")) == [
     `info: site figure site="192.0.2.1" capacity_bps=500000000`,
     `info: site figure site="2001:db8::1" capacity_bps=250000000`,
+  ]
+}
+
+test "each train whose site is left out says so after its other lines, whatever its verdict" {
+  with_estimator(min_trains: 1, max_sites: 1, () => {
+    submit_pair("192.0.2.2", 1, gap_us: 1000)
+    submit_train(2, [0, 1, 2])
+    submit_train(3, [0, 2, 1])
+    submit_train(4, [0, 2])
+    _ = tasks.sleep(6s)
+  })
+
+  expect Log.lines[2..] == [
+    `info: site figure site="192.0.2.2" capacity_bps=10000000`,
+    `info: train accepted sender="192.0.2.1:4000" train=2 estimate_bps=1000000000 spread_ns=24000`,
+    `info: estimate published capacity_bps=10000000 accepted=2`,
+    `info: site left out site="192.0.2.1"`,
+    `info: train rejected sender="192.0.2.1:4000" train=3 reason="reordered"`,
+    `info: site left out site="192.0.2.1"`,
+    `info: train rejected sender="192.0.2.1:4000" train=4 reason="lost"`,
+    `info: site left out site="192.0.2.1"`,
   ]
 }
 

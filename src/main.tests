@@ -409,15 +409,17 @@ test "by default a train is recent for ten minutes, whatever the date does" {
   })
 }
 
-test "only an accepted train takes the place of a site that has a recent one" {
-  with_server("--min-trains 1 --max-sites 2", () => {
+test "a site keeps its place while it has a recent train, and then the oldest goes" {
+  with_server("--min-trains 1 --max-sites 2 --site-age 10s", () => {
     for id, site in [site_a, site_b, site_a] { send_from(site, u64(id), 1ms) }
     before = [query_site(site_a), query_site(site_b)]
     send_from(site_c, 3, 1ms, [1, 0])
+    send_from(site_c, 5, 1ms)
     expect [query_site(site_a), query_site(site_b)] == before
     expect query_site(site_c) == blank_report(site_c, min_trains: 1)
     expect query().rejected.get("reordered") == 1
 
+    wait(10s)
     expect query_site(site_b).accepted == 1
     send_from(site_c, 4, 10ms)
     expect query_site(site_b) == blank_report(site_b, min_trains: 1)
@@ -428,7 +430,7 @@ test "only an accepted train takes the place of a site that has a recent one" {
     send_from(site_b, 1, 1ms)
     expect query_site(site_b) == blank_report(site_b, min_trains: 1)
     all = query()
-    expect all.accepted == 4 and all.ignored_datagrams == 2
+    expect all.accepted == 5 and all.ignored_datagrams == 2
   })
 }
 
@@ -452,14 +454,15 @@ test "a rejected train takes the place of a site that has no recent one" {
 }
 
 test "a forgotten site's open train carries on, and adds it again" {
-  with_server("--min-trains 1 --max-sites 1", () => {
+  with_server("--min-trains 1 --max-sites 1 --site-age 1s", () => {
     send_from(site_a, 1, 1ms)
     send_from(site_a, 2, 0s, [0])
-    send_from(site_b, 3, 10ms)
+    send_from(site_b, 3, 1s)
     expect query_site(site_a) == SiteReport { ..blank_report(site_a, min_trains: 1), open: 1 }
+    wait(1s)
     send_from(site_a, 2, 0s, [1])
     a = query_site(site_a)
-    expect a.capacity_bps == 1_000_000 and a.accepted == 1 and a.open == 0
+    expect a.capacity_bps == 5000 and a.accepted == 1 and a.open == 0
   })
 }
 
@@ -468,6 +471,7 @@ test "by default 1,000 sites are kept" {
   with_server(() => {
     for n in 0..1000 { send_from(net.any_host("127.1.{n / 256}.{n % 256}"), 1, 1ms) }
     expect query_site("127.1.0.0").accepted == 1
+    wait(10m)
     send_from(site_a, 1, 1ms)
     expect query_site("127.1.0.0").accepted == 0 and query_site("127.1.0.1").accepted == 1
   })
@@ -579,8 +583,9 @@ test "a site with no figure is listed, but not one that has only an open train" 
 }
 
 test "a forgotten site isn't listed, and being listed doesn't save it" {
-  with_server("--min-trains 1 --max-sites 2", () => {
+  with_server("--min-trains 1 --max-sites 2 --site-age 10s", () => {
     send_from(host_10, 1, 1ms)
+    wait(10s)
     send_from(host_9, 2, 1ms)
     expect addresses_in(list("LIST 192.0.2.10")) == ["192.0.2.10"]
     send_from(host_100, 3, 10ms)

@@ -305,34 +305,31 @@ pub fn Sites.advance(edit self, now: MonotonicTime) {
   @now = now
 }
 
-// Counts a train that was judged at the time of the last `advance`.
-pub fn Sites.record(edit self, address: SiteAddress, verdict: Verdict) {
+// Counts a train that was judged at the time of the last `advance`. Returns false if its site is
+// left out.
+pub fn Sites.record(edit self, address: SiteAddress, verdict: Verdict) -> Bool {
   spec before = old self
-  claim @now == before.now
+  claim @now == before.now and result == @kept.has(address)
 
-  // A rejected train changes no site's figure, even when it takes a site's place.
-  claim if verdict is :rejected(_) {
-    every other: SiteAddress {
-      @trains_of(other) == before.trains_of(other) and @times_of(other) == before.times_of(other)
-    }
+  // Only its own accepted train changes a site's figure, even when a train takes a site's place.
+  claim every site: SiteAddress {
+    (site == address and verdict is :accepted(_))
+      or (@trains_of(site) == before.trains_of(site) and @times_of(site) == before.times_of(site))
   }
 
   // An accepted train joins its own site's latest.
-  claim if verdict is :accepted(measurement) {
+  claim if result and verdict is :accepted(measurement) {
     gone = Int(before.recent(address) == @window)
     @trains_of(address) == before.trains_of(address)[gone..] + [measurement]
       and @times_of(address) == before.times_of(address)[gone..] + [@now]
   }
 
-  // The site gets a place, unless the train is rejected and the first in line has a recent one.
+  // The site gets a place, unless it needs that of the first in line, which has a recent train.
   spec needs_room = not before.kept.has(address) and before.kept.size == before.max_sites
-  claim if not @kept.has(address) {
-    identical(self, before)
-      and needs_room
-      and verdict is :rejected(_)
-      and any first, site in before.kept {
-        before.is_first_in_line(first) and site.recent.size() > 0
-      }
+  claim if not result {
+    identical(self, before) and needs_room and any first, site in before.kept {
+      before.is_first_in_line(first) and site.recent.size() > 0
+    }
   }
 
   // It's counted once. Its site gets the latest turn if it's new, or if the train is accepted.
@@ -358,19 +355,14 @@ pub fn Sites.record(edit self, address: SiteAddress, verdict: Verdict) {
 
   if not @kept.has(address) and @kept.size == @max_sites {
     first = @line.first()?.value else panic("each site is in the line")
-    if verdict is :rejected(_) and @recent(first) > 0 { return }
-    prove if verdict is :rejected(_) {
-      before.trains_of(first) == [] and before.times_of(first) == []
-    }
-
+    if @recent(first) > 0 { return false }
+    prove before.trains_of(first) == [] and before.times_of(first) == []
     _ = @remove(first)
     @by_address.remove(first)
   }
 
-  prove if verdict is :rejected(_) {
-    every other: SiteAddress {
-      @trains_of(other) == before.trains_of(other) and @times_of(other) == before.times_of(other)
-    }
+  prove every other: SiteAddress {
+    @trains_of(other) == before.trains_of(other) and @times_of(other) == before.times_of(other)
   }
 
   if not @kept.has(address) { @by_address.add(address) }
@@ -393,6 +385,7 @@ pub fn Sites.record(edit self, address: SiteAddress, verdict: Verdict) {
   }
 
   @insert(address, site)
+  true
 }
 
 // A site is taken out while it's changed, and then put back, so that it's listed in the right

@@ -39,20 +39,22 @@ fn Model.first_in_line(self) -> SiteAddress {
     else panic("a site is kept")
 }
 
-fn Model.record(edit self, address: SiteAddress, verdict: Verdict) {
+// Returns false if the site is left out.
+fn Model.record(edit self, address: SiteAddress, verdict: Verdict) -> Bool {
   if verdict is :accepted(_) { @accepted_from.push(address) }
   if edit @kept.first_where(each => each.address == address) is some(kept) {
     kept.judged.push((verdict, @now))
-    return
+    return true
   }
 
   if @kept.size == @max_sites {
     first = @first_in_line()
-    if not @recent_of(first).is_empty() { return }
+    if not @recent_of(first).is_empty() { return false }
     @kept.retain(each => each.address != first)
   }
 
   @kept.push(ModelSite { address, judged: [(verdict, @now)] })
+  true
 }
 
 fn Model.check(self, sites: Sites, address: SiteAddress) {
@@ -110,8 +112,7 @@ test "the sites agree with a plain list" (
     model.check_list(sites, start: sim.one_of(addresses), limit: Sim.below(6))
     sender = sim.one_of(addresses)
     verdict = draw_verdict()
-    sites.record(sender, verdict)
-    model.record(sender, verdict)
+    expect sites.record(sender, verdict) == model.record(sender, verdict)
     for address in addresses { model.check(sites, address) }
     model.check_list(sites, start: sim.one_of(addresses), limit: Sim.below(6))
   }
@@ -133,7 +134,7 @@ test "sites are listed by numeric value, with IPv4 first" {
     "ffff:ffff:ffff:ffff:ffff:ffff:ffff:ffff",
   ].map(site)
   var sites = Sites.new(min_trains: 1, window: 1, max_age: 10s, max_sites: 20)
-  for address in reverse in_order { sites.record(address, :rejected(:lost)) }
+  for address in reverse in_order { expect sites.record(address, :rejected(:lost)) }
   for at, start in in_order {
     expect sites.list(start, limit: 20).sites.map(listed => listed.site) == in_order[at..]
   }
@@ -144,7 +145,7 @@ test "the next deadline is when the oldest recent train of any site ages out" {
   start = Clock.monotonic()
   for second, sender in ["192.0.2.1", "192.0.2.2", "192.0.2.1", "192.0.2.1"] {
     sites.advance(start + 1s * second)
-    sites.record(site(sender), accepted(10))
+    expect sites.record(site(sender), accepted(10))
   }
 
   for deadline in [11s, 12s, 13s] {
@@ -159,7 +160,7 @@ test "a train stays recent under the longest age" {
   var sites =
     Sites.new(min_trains: 1, window: 1, max_age: Duration.from_ms(Int.max_value()), max_sites: 1)
   sites.advance(Clock.monotonic())
-  sites.record(site("192.0.2.1"), accepted(10))
+  expect sites.record(site("192.0.2.1"), accepted(10))
   sites.advance(Clock.monotonic() + 24h * 365 * 100)
   expect sites.figure(site("192.0.2.1")) == 10
 }

@@ -124,7 +124,7 @@ fn loopback_site(number: Int) -> Text {
   "127.{1 + number / 65_536}.{number / 256 % 256}.{number % 256}"
 }
 
-// Sends one train from each of 50 more sites than there's room for.
+// Sends one train from each of more sites than there's room for. 127.0.0.1 already has a place.
 fn check_most_sites(socket: net.Socket, port: net.Port) {
   for batch in 0..100_050 by 50 {
     senders = List.filled_by(50, at => net.listen_udp(net.any_host(loopback_site(batch + at)), 0))
@@ -140,9 +140,9 @@ fn check_most_sites(socket: net.Socket, port: net.Port) {
     }
   }
 
-  for number in [0, 49, 50, 100_049] {
+  for number in [0, 99_998, 99_999, 100_049] {
     report = query_site(socket, loopback_site(number))
-    is_kept = number >= 50
+    is_kept = number < 99_999
     if report.accepted != Int(is_kept) or (report.capacity_bps is not none) != is_kept {
       panic("wrong report for site {number}: {json.encode(report)}")
     }
@@ -163,7 +163,8 @@ fn check_longest_list(socket: net.Socket, query_size: Size) {
 
   if sites.size != 100_000 { panic("{sites.size} sites were listed") }
   for at, listed in sites {
-    if listed.site != loopback_site(50 + at) { panic("{listed.site} is out of place") }
+    expected: Text = if at == 0 { "127.0.0.1" } else { loopback_site(at - 1) }
+    if listed.site != expected { panic("{listed.site} is out of place") }
     if at % 1000 != 0 { continue }
     report = query_site(socket, listed.site)
     if listed.capacity_bps != report.capacity_bps or listed.recent != report.recent {
