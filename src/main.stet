@@ -65,6 +65,13 @@ fn main() -> u8 {
       and Datagrams.set_option(_, :packet_info, :on) returned :done
   }
 
+  // Linux turns timestamps on in the background, so nothing is measured for half a second.
+  claim before responder.serve(_) {
+    any Timer.sleep(time) returned :woke { time >= 500ms }
+  }
+
+  claim before Timer.sleep(_) { Datagrams.set_option(_, :timestamps, :on) returned :done }
+
   options = cli.read<Options>("dispersion") catch e { return cli.report(e) }
   _serving = serving.begin()
   socket = net.listen_udp(options.listen.host, options.listen.port) catch e {

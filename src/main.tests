@@ -2,7 +2,8 @@
 import addr
 import json
 import server/scenarios {
-  checkpoint, move_clock, run_command, send_sigterm, server_log, udp_connect_to, wait, write_bytes,
+  checkpoint, move_clock, run_command, send_sigterm, server_log, start_command, udp_connect_to,
+  wait, write_bytes,
 }
 import ./estimator { Report, SiteReport }
 import ./helpers { probe_datagram }
@@ -673,6 +674,36 @@ test "following `next` finds each site once, and no reply is larger than its que
     expect pages.size == replies and pages.all(page => page.kept == 40)
     expect pages.flat_map(page => page.sites)
       == addresses.map(address => listed(address, 10_000_000, 1))
+  })
+}
+
+// Sends a pair that measures 10 Mbit/s, whether or not the responder is there yet.
+fn offer_pair(socket: net.Socket, id: Int) {
+  for sequence in [u16(0), 1] {
+    _ = Udp.send(socket, "127.0.0.1", 8090, probe_datagram(u64(id), sequence, 2, 1250))
+    _ = tasks.sleep(1ms)
+  }
+}
+
+// A real kernel's timestamps can be wrong in that time, though a scene's never are.
+test "no train from a start's first half second counts, and the first after `listening on` does" {
+  (pause, pairs) = each((0ms, 0), (1ms, 1), (250ms, 10), (495ms, 1), (0ms, 1), (0ms, 248))
+  scenarios.run(main, autostart: false, () => {
+    socket = net.listen_udp(host_9, 4000)
+    start = Clock.monotonic()
+    responder = start_command("--listen 127.0.0.1:8090 --min-trains 1")
+    wait(pause)
+    for id in 0..pairs { offer_pair(socket, id) }
+    while not responder.stdout().contains("listening on") {
+      expect Clock.monotonic() - start < 1s
+      wait(1ms)
+    }
+
+    offer_pair(socket, pairs)
+    wait(6s)
+    report = query()
+    expect report.accepted == 1 and report.capacity_bps == 10_000_000
+    expect report.rejected.values().sum() == 0 and report.ignored_datagrams == 0
   })
 }
 
