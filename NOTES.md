@@ -25,6 +25,7 @@
 11. Every kept site can be found by listing, and no reply has a site twice or out of order.
 12. A listed site's figure is the one that a site query would give at that moment.
 13. A site that has a recent train is never forgotten.
+14. A train's estimate doesn't depend on how soon after a start it came.
 
 ## Other rules
 - The median of an even number of values is the lower middle one, for gaps and for estimates. So the
@@ -54,9 +55,7 @@
 - A probe's size is its UDP payload, without headers. With 1,472-byte probes over IPv4, the figure
   is 1.9% below the link's capacity at the IP layer.
 - Nothing checks who a sender is, and anyone may list the sites or ask about any of them.
-- There's no warm-up after a start. Linux turns timestamps on in the background, and until then
-  stamps a datagram when it's read. A train that comes then counts, though its estimate can be
-  double the truth.
+- A train that's under way at `listening on` loses its earlier probes, and so counts as `lost`.
 - A train is judged as soon as it has as many arrivals as its first one promised. A copy of a probe
   that comes after that is ignored, and doesn't take back the estimate.
 - A train that has several faults is counted under the first in README.md's table. One that's
@@ -77,5 +76,5 @@
   none.
 - Log lines that nobody reads in time are dropped, and don't hold up probes. They can hold up
   the exit, by about five seconds.
-- SIGTERM or SIGINT drops the open trains and exits with 0. A bad option exits with 2, and a port
-  that can't be used with 1.
+- SIGTERM or SIGINT drops the open trains and exits with 0, even before `listening on`. A bad option
+  exits with 2, and a port that can't be used with 1.

@@ -23,6 +23,11 @@ are one site. An IPv4 address and its IPv4-mapped IPv6 form are one site too.
 | `--site-age TIME` | 10m | How long an accepted train counts toward its site's figure. More than 0s |
 | `--max-sites N` | 1000 | How many sites to keep, from 1 to 100,000 |
 
+**Wait for `listening on` before you send.** It comes half a second after the port opens, and what
+arrived in that time is dropped, uncounted. Linux turns timestamps on in the background, and doesn't
+say when it has, so the wait is fixed. If a machine ever took longer than that half second, its
+first estimates could be far off.
+
 At the defaults, full sites take about 40 MB: that's 1,000 sites with 1,000 recent trains each. It
 grows with `--max-sites` times `--window`, at about 40 bytes a train.
 
@@ -179,6 +184,7 @@ has "come" when it's been read, and timeouts and ages run on that time. Gaps and
 kernel's timestamps.
 
 Proved, for every input:
+- **Starting.** No datagram is used until half a second after timestamps were asked for.
 - **Reading.** A datagram is taken for a probe or a query exactly when it's laid out as above,
   and reading its fields never crashes. A probe keeps its own fields, sender, size and timestamp.
 - **Grouping.** A train is judged on all of its probes that came while it was open, in the order
@@ -229,6 +235,7 @@ Only tested:
 - That 4,096 trains can be open, and that unreadable datagrams count in `ignored_datagrams`.
 - That a loss is logged on time even if nothing else arrives, and that the timestamps are the
   kernel's.
+- That what came during the wait at the start is dropped, and that the wait is long enough.
 - That the longest possible replies fit their queries, and that a list has as many sites as fit.
 - The replies' JSON, and how addresses are read and written, in `next` too.
 - Reading the options and their defaults, the log, and shutting down.
@@ -241,4 +248,4 @@ In src/, `responder` reads the socket and `wire` parses what comes. `estimator` 
 owns the state: `grouping` holds its open trains, `train` judges each one, and `results` keeps the
 counts and the figure for all senders. `sites` keeps each site's own. Both take their figures from a
 `window`, with `median`. `addresses` keeps the sites in order for a list. test/run.stet tries the
-built program.
+built program. slow/starts.stet starts it while trains arrive, and is run by hand.

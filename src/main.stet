@@ -16,6 +16,7 @@ claim never uses network except [
   LocalPort.of_socket,
   Datagrams.set_option,
   Datagrams.receive,
+  Udp.receive_now,
   responder.answer_query,
 ]
 
@@ -86,11 +87,16 @@ fn main() -> u8 {
     return io.report(1, "dispersion: this system can't say where a datagram was sent")
   }
 
+  if not until_stopped(() => responder.warm_up(socket)) { return 0 }
   port = LocalPort.of_socket(socket) else panic("a listening socket has a port")
   Console.line("listening on {options.listen.line_with_port(port)}")
-  was_told_to_stop =
-    tasks.cancel_when(() => serve(socket, options.settings()), () => { _ = Signal.wait_for_term() })
+  was_told_to_stop = until_stopped(() => serve(socket, options.settings()))
   if was_told_to_stop { 0 } else { io.report(1, "dispersion: the socket failed") }
+}
+
+// Cancels `work` at SIGTERM or SIGINT.
+fn until_stopped(work: fn() -> Bool) -> Bool {
+  tasks.cancel_when(work, () => { _ = Signal.wait_for_term() })
 }
 
 fn serve(socket: net.Socket, settings: Settings) -> Bool {

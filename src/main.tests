@@ -2,8 +2,8 @@
 import addr
 import json
 import server/scenarios {
-  checkpoint, move_clock, run_command, send_sigterm, server_log, start_command, udp_connect_to,
-  wait, write_bytes,
+  Checkpoint, becomes_true, checkpoint, move_clock, run_command, send_sigterm, server_log,
+  start_command, udp_connect_to, wait, write_bytes,
 }
 import ./estimator { Report, SiteReport }
 import ./helpers { probe_datagram }
@@ -12,9 +12,12 @@ import ./train { Reason }
 
 with scenarios
 
-fn with_server(options: Str = "", scenario: fn()) {
-  arguments = "--listen 127.0.0.1:8090 {options}"
-  scenarios.run(main, settings: arguments.words().list(), scenario)
+fn with_server(options: Str = "", listen: Str = "127.0.0.1:8090", scenario: fn()) {
+  arguments = "--listen {listen} {options}"
+  scenarios.run(main, settings: arguments.words().list(), () => {
+    expect becomes_true(1s, () => Checkpoint {}.output().contains("listening on"))
+    scenario()
+  })
 }
 
 // Sends a datagram, and returns the reply, which is empty if there's none.
@@ -135,7 +138,7 @@ fn source_of_reply(host: Host, text: Str) -> Text {
 // A real client's connected socket drops a reply from any other address. A simulated one doesn't.
 test "on every IPv4 address, each reply comes from the address that was asked" {
   text = each("QUERY", "SITE", "LIST")
-  scenarios.run(main, settings: ["--listen", "0.0.0.0:8090"], () => {
+  with_server(listen: "0.0.0.0:8090", () => {
     hosts: List<Host> = ["127.0.0.1", "192.0.2.7", "198.51.100.7"]
     expect tasks.map(hosts, host => source_of_reply(host, text))
       == ["127.0.0.1:8090", "192.0.2.7:8090", "198.51.100.7:8090"]
@@ -144,7 +147,7 @@ test "on every IPv4 address, each reply comes from the address that was asked" {
 
 test "on every IPv6 and IPv4 address, each reply comes from the address that was asked" {
   text = each("QUERY", "SITE", "LIST")
-  scenarios.run(main, settings: ["--listen", "[::]:8090"], () => {
+  with_server(listen: "[::]:8090", () => {
     hosts: List<Host> = ["::1", "2001:db8::7", "192.0.2.7"]
     expect tasks.map(hosts, host => source_of_reply(host, text))
       == ["[::1]:8090", "[2001:db8::7]:8090", "192.0.2.7:8090"]
@@ -479,7 +482,7 @@ test "by default 1,000 sites are kept" {
 }
 
 test "an IPv4 address and its mapped form are one site" {
-  scenarios.run(main, settings: ["--listen", "[::]:8090"], () => {
+  with_server(listen: "[::]:8090", () => {
     send_from(site_a, 1, 1ms)
     for text in ["SITE 192.0.2.1", "SITE ::ffff:192.0.2.1", "SITE"] {
       report = site_report(ask_from(site_a, text))
@@ -561,7 +564,7 @@ test "sites are listed in order of address, from any address, and asking changes
 }
 
 test "IPv4 sites are listed before IPv6 ones" {
-  scenarios.run(main, settings: ["--listen", "[::]:8090"], () => {
+  with_server(listen: "[::]:8090", () => {
     send_from("2001:db8::10", 1, 1ms)
     send_from("2001:db8::9", 2, 1ms)
     send_from(host_9, 3, 1ms)
@@ -704,6 +707,15 @@ test "no train from a start's first half second counts, and the first after `lis
     report = query()
     expect report.accepted == 1 and report.capacity_bps == 10_000_000
     expect report.rejected.values().sum() == 0 and report.ignored_datagrams == 0
+  })
+}
+
+test "a signal before `listening on` stops it at once" {
+  scenarios.run(main, autostart: false, () => {
+    responder = start_command("--listen 127.0.0.1:8090")
+    wait(100ms)
+    responder.signal(each(:term, :int))
+    expect responder.wait_for_exit(100ms) == 0 and responder.stdout() == ""
   })
 }
 

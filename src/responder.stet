@@ -10,6 +10,13 @@ import ./wire { ProbeHeader, Topic }
 
 const max_datagram_size = 65_535
 
+// How long Linux is given to turn timestamps on. It doesn't say when it has.
+const warm_up_time = 500ms
+
+// The socket never holds more datagrams than this. Linux doubles its 1 MiB buffer, and charges over
+// 256 bytes for each.
+const max_queued = 8192
+
 data Query { topic: Topic, received: sockets.Received }
 
 // Has the kernel stamp each datagram as it arrives. A clock that was read here would measure how
@@ -22,6 +29,22 @@ pub fn enable_timestamps(socket: net.Socket) -> Bool {
 // the system can't.
 pub fn enable_destinations(socket: net.Socket) -> Bool {
   Datagrams.set_option(socket, :packet_info, :on) is :done
+}
+
+// Linux turns timestamps on in the background, and a datagram that came before then is stamped when
+// it's read, however much later that is. So this waits, and then drops all that has come. Returns
+// false if it was canceled.
+pub fn warm_up(socket: net.Socket) -> Bool {
+  if Timer.sleep(warm_up_time) is not :woke { return false }
+
+  // Under a flood the socket may never be empty, so this can't wait for that.
+  var bytes = List<u8>()
+  for _ in 0..max_queued {
+    bytes.clear()
+    if Udp.receive_now(socket, edit bytes, max_datagram_size) is not :ok(_, _) { break }
+  }
+
+  true
 }
 
 fn stamped_probe(header: ProbeHeader, received: sockets.Received) -> Probe {

@@ -63,7 +63,6 @@ fn send_probe(socket: net.Socket, id: Int, sequence: Int, count: u16, size: Size
 // The responder is paused, so it reads both probes at once and only the kernel saw their spread. On
 // loopback a probe arrives during its send, which puts exact bounds on the figure.
 fn check_kernel_timestamps(server: exec.Child, socket: net.Socket) {
-  _ = tasks.sleep(500ms)  // Linux turns timestamps on in the background.
   if Exec.signal(server, :stop, false) is not :done { panic("the server didn't pause") }
   before_first = Clock.now()
   send_probe(socket, 0, 0, count: 2, size: 1500)
@@ -175,7 +174,6 @@ fn check_longest_list(socket: net.Socket, query_size: Size) {
 
 // The log of these trains is many times what the pipe and the responder's own buffer hold.
 fn check_unread_log(socket: net.Socket) {
-  _ = tasks.sleep(500ms)  // Linux turns timestamps on in the background.
   send_pairs(socket, 110_000)
   if query(socket).accepted != 110_000 { panic("a full log held up a train") }
 }
