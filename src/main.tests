@@ -680,6 +680,37 @@ test "following `next` finds each site once, and no reply is larger than its que
   })
 }
 
+// Sends trains 1 to 7 from host_9, each of eight 1,250-byte probes.
+fn send_seven_trains(gap: Duration) {
+  socket = net.listen_udp(host_9, 4000) catch e { panic("there's no socket: {e}") }
+  for id in 1..=7 {
+    for sequence in 0..8 {
+      _ = tasks.sleep(gap)
+      probe = probe_datagram(u64(id), u16(sequence), 8, 1250)
+      expect Udp.send(socket, "127.0.0.1", 8090, probe) is :sent
+    }
+  }
+}
+
+test "a site's reply counts its late probes, and no other datagram that's ignored" {
+  with_server(() => {
+    send_seven_trains(2ms)
+    send_seven_trains(20ms)
+    expect ask_from(host_9, "SITE")
+      == `{"site":"192.0.2.9","capacity_bps":5000000,"accepted":7,"recent":7,"coarse":0,`
+        + `"min_trains":5,"open":0,"rejected":{"mismatched":0,"duplicated":0,"lost":0,`
+        + `"reordered":0,"untimed":0,"outlier_gap":0,"crowded_out":0},"late":56}`
+        + "\n"
+
+    expect Udp.send(net.listen_udp(host_9, 4000), "127.0.0.1", 8090, "hello") is :sent
+    send_from(host_10, 8, 1ms)
+    send_from(host_10, 8, 0s, [1])
+    expect ask_from(host_9, "SITE").contains(`"late":56}`)
+    expect ask_from(host_10, "SITE").contains(`"late":1}`)
+    expect query().ignored_datagrams == 58
+  })
+}
+
 // Sends a pair that measures 10 Mbit/s, whether or not the responder is there yet.
 fn offer_pair(socket: net.Socket, id: Int) {
   for sequence in [u16(0), 1] {
