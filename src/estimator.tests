@@ -214,6 +214,26 @@ test "a site's coarse train stays in its own window, until it ages out" {
   })
 }
 
+data Sent { is_from_first: Bool, has_other_port: Bool, has_other_id: Bool, is_last: Bool }
+
+// Each train is a pair, so a probe opens its train, ends it, or comes too late.
+test "each probe shows in its own site's reply, and in no other's" (probes: List<Sent>) {
+  with_estimator(() => {
+    for sent in probes {
+      (own, other) = if sent.is_from_first {
+        ("192.0.2.1", "192.0.2.2")
+      } else {
+        ("192.0.2.2", "192.0.2.1")
+      }
+
+      before = (query_site(site(own)), query_site(site(other)))
+      train = key(Int(sent.has_other_id), "{own}:{4000 + Int(sent.has_other_port)}")
+      submit(probe(train, u16(Int(sent.is_last)), 2))
+      expect query_site(site(own)) != before.0 and query_site(site(other)) == before.1
+    }
+  })
+}
+
 // The race below has three trains of two probes each, and train n measures 1/(n + 1) Gbit/s.
 // They're all coarse, and train 1 is from another site than the others.
 type TrainId = Int where 0 <= it < 3
