@@ -39,9 +39,11 @@
 - At most `--max-sites` sites are kept. Whatever its train's verdict, a new site takes the place of
   the first in line only if that site has no recent train. Otherwise it's left out.
 - In the line to be forgotten, trains that are judged at the same instant count in the order that
-  they were judged. Neither a query nor a rejected train moves a site that's kept.
+  they were judged. No query, rejected train or late probe moves a site that's kept.
 - A train that's lost or crowded out counts for the site that sent it, at the time that it's judged.
   So a train that was open when its site was forgotten can add the site again.
+- A late probe counts for its site if that's kept when the probe comes, even if its train was judged
+  before the site was last added. It never adds a site, and logs nothing.
 - A site query or a list query has exactly one space before its address, and its padding may mix
   spaces and zero bytes. An address with brackets, a zone such as `%eth0`, or an IPv4 part with a
   leading zero gets no reply. Link-local senders with the same address are one site, whatever their

@@ -113,7 +113,7 @@ it means the asker's own. It's padded with spaces or zero bytes to at least 512 
 forged one can't draw a reply larger than itself. Any other datagram that begins with `SITE` is
 ignored. The reply is one line of JSON, for that site alone:
 
-    {"site":"127.0.0.1","capacity_bps":966744,"accepted":10,"recent":10,"coarse":0,"min_trains":5,"open":0,"rejected":{"mismatched":0,"duplicated":0,"lost":0,"reordered":0,"untimed":0,"outlier_gap":0,"crowded_out":0}}
+    {"site":"127.0.0.1","capacity_bps":966744,"accepted":10,"recent":10,"coarse":0,"min_trains":5,"open":0,"rejected":{"mismatched":0,"duplicated":0,"lost":0,"reordered":0,"untimed":0,"outlier_gap":0,"crowded_out":0},"late":0}
 
 | Field | Meaning |
 |-|-|
@@ -122,6 +122,12 @@ ignored. The reply is one line of JSON, for that site alone:
 | `accepted`, `rejected` | Its trains since it was last added |
 | `recent`, `coarse` | How many of its trains are recent, and how many of those are coarse |
 | `open` | Its trains that are still arriving, even if the site isn't kept |
+| `late` | Its probes since it was last added that were ignored, because their train had already been judged. It's 0 if the site isn't kept |
+
+**If `late` grows, give each train a new id,** such as a random one. A sender that's run twice from
+the same port with the same ids has its second run ignored, so the figure is still the first run's.
+If the ids are already new, the path is copying probes, or they're coming after their train was
+given up. When `lost` grows too, raise `--train-timeout`.
 
 A train is *recent* while it's among its site's latest `--window` accepted trains, and less than
 `--site-age` has passed since it was accepted. So a site's figure can change, or go back to null,
@@ -211,6 +217,8 @@ Proved, for every input:
   one of its recent trains.
 - **A site's counts.** `recent`, `coarse` and `open` are exactly as above. Each judged train adds
   one to its own site's `accepted` or to its own reason, unless there's no room for that site.
+  Each ignored probe adds one to its own site's `late` if that site is kept, and changes nothing
+  else about any site.
 - **Room.** At most `--max-sites` are kept. A site that has a recent train is never forgotten. Any
   other is forgotten only when it's the first in line and a new one needs its place. A train's site
   is left out only when it's new, every place is taken, and the first in line has a recent train.

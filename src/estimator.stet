@@ -39,6 +39,7 @@ pub data SiteReport {
   min_trains: Int,
   open: Int,
   rejected: Map<Text, Int>,
+  late: Int,
 }
 
 pub SiteReport is Json { writes_null = true }
@@ -224,14 +225,19 @@ fn State.handle(edit self, request: Request, now: MonotonicTime) -> Answer {
       }
   }
 
-  // The sites are told of each train that ends, and of nothing else.
+  // The sites are told of each train that ends and each probe that's late, and of nothing else.
   claim after Trains.add(_, _, _) returned :ended(ended) { record(judgment: ended) called }
   claim record.calls.size <= 1
   claim before record(_, _, judgment) {
     last Trains.add returned :ended(ended) and judgment == ended
   }
 
-  claim if record never called { identical(@sites, old @sites) }
+  claim if request is :probe(probe) and Trains.add returned :late {
+    @sites.have_counted_late(probe.train.sender.address.unmapped(), old @sites)
+  } else {
+    record called or identical(@sites, old @sites)
+  }
+
   claim never uses Sites.record except [record]
 
   match request {
@@ -241,7 +247,10 @@ fn State.handle(edit self, request: Request, now: MonotonicTime) -> Answer {
     :unreadable => @ignored_datagrams += 1
     :probe(probe) => match @trains.add(probe, now) {
       :waiting => {}
-      :late => @ignored_datagrams += 1
+      :late => {
+        @ignored_datagrams += 1
+        @sites.count_late(probe.train.site())
+      }
       :ended(judgment) => record(edit @results, edit @sites, judgment)
     }
   }
@@ -314,6 +323,7 @@ fn State.site_report(self, site: SiteAddress) -> SiteReport {
   claim result.recent == @sites.recent(site) and result.coarse == @sites.coarse(site)
   claim (result.capacity_bps is none) == (result.recent < result.min_trains)
   claim result.min_trains == @sites.min_trains and result.open == @trains.open_count_of(site)
+  claim result.late == @sites.late(site)
   claim every reason: Reason {
     result.rejected.get(reason.name) == @sites.rejected_for(site, reason)
   }
@@ -327,5 +337,6 @@ fn State.site_report(self, site: SiteAddress) -> SiteReport {
     min_trains: @sites.min_trains,
     open: @trains.open_count_of(site),
     rejected: Map.of(Reason.all, reason => (reason.name, @sites.rejected_for(site, reason))),
+    late: @sites.late(site),
   }
 }

@@ -274,7 +274,7 @@ fn Model.explains(self, report: Report) -> Bool {
 }
 
 fn Model.explains_site(self, address: Str, report: SiteReport) -> Bool {
-  var estimates = List<Int>(), rejected = 0, open = 0
+  var estimates = List<Int>(), rejected = 0, open = 0, late = 0
   for id, arrivals in @arrivals {
     if sender_of(id) != address { continue }
     match arrivals[..] {
@@ -283,6 +283,8 @@ fn Model.explains_site(self, address: Str, report: SiteReport) -> Bool {
       [false, true, ..] => estimates.push(1_000_000_000 / (id + 1))
       else => rejected += 1
     }
+
+    late += max(arrivals.size - 2, 0)
   }
 
   report.site == address
@@ -292,6 +294,7 @@ fn Model.explains_site(self, address: Str, report: SiteReport) -> Bool {
     and report.coarse == estimates.size
     and report.open == open
     and report.rejected.values().sum() == rejected
+    and report.late == late
 }
 
 fn Model.explains_list(self, list: SiteList) -> Bool {

@@ -337,6 +337,7 @@ fn blank_report(site: Str, min_trains: Int) -> SiteReport {
     min_trains,
     open: 0,
     rejected: Map.of(Reason.all, reason => (reason.name, 0)),
+    late: 0,
   }
 }
 
@@ -349,7 +350,7 @@ test "each site has its own figure and counts, and QUERY covers them all" {
     expect all.capacity_bps == 1_000_000 and all.accepted == 5
     reply_about_a = `{"site":"192.0.2.1","capacity_bps":10000000,"accepted":2,"recent":2,`
       + `"coarse":0,"min_trains":2,"open":0,"rejected":{"mismatched":0,"duplicated":0,"lost":0,`
-      + `"reordered":0,"untimed":0,"outlier_gap":0,"crowded_out":0}}`
+      + `"reordered":0,"untimed":0,"outlier_gap":0,"crowded_out":0},"late":0}`
       + "\n"
     expect ask_from(site_b, "SITE 192.0.2.1") == reply_about_a
     own = site_report(ask_from(site_b, "SITE"))
@@ -483,10 +484,10 @@ test "by default 1,000 sites are kept" {
 
 test "an IPv4 address and its mapped form are one site" {
   with_server(listen: "[::]:8090", () => {
-    send_from(site_a, 1, 1ms)
+    for _ in 0..2 { send_from(site_a, 1, 1ms) }
     for text in ["SITE 192.0.2.1", "SITE ::ffff:192.0.2.1", "SITE"] {
       report = site_report(ask_from(site_a, text))
-      expect report.site == "192.0.2.1" and report.accepted == 1
+      expect report.site == "192.0.2.1" and report.accepted == 1 and report.late == 2
     }
 
     expect site_report(ask("SITE 2001:DB8:0:0:0:0:0:1".pad_end(512, '\0')))
@@ -705,9 +706,26 @@ test "a site's reply counts its late probes, and no other datagram that's ignore
     expect Udp.send(net.listen_udp(host_9, 4000), "127.0.0.1", 8090, "hello") is :sent
     send_from(host_10, 8, 1ms)
     send_from(host_10, 8, 0s, [1])
-    expect ask_from(host_9, "SITE").contains(`"late":56}`)
-    expect ask_from(host_10, "SITE").contains(`"late":1}`)
+    expect query_site(host_9).late == 56 and query_site(host_10).late == 1
     expect query().ignored_datagrams == 58
+  })
+}
+
+test "a late probe doesn't bring back a forgotten site, and isn't counted once it's back" {
+  with_server("--min-trains 1 --max-sites 2 --site-age 10s", () => {
+    send_from(host_9, 1, 1ms)
+    send_from(host_10, 2, 1ms, [1, 0])
+    send_from(host_100, 3, 10ms)
+    expect addresses_in(list()) == ["192.0.2.9", "192.0.2.100"] and left_out_lines().is_empty()
+
+    send_from(host_10, 2, 0s, [0])
+    expect addresses_in(list()) == ["192.0.2.9", "192.0.2.100"] and left_out_lines().is_empty()
+    expect query_site(host_10).late == 0 and query().ignored_datagrams == 1
+
+    wait(10s)
+    send_from(host_10, 4, 1ms)
+    report = query_site(host_10)
+    expect report.accepted == 1 and report.late == 0
   })
 }
 

@@ -49,6 +49,9 @@ type Site {
   turn: Size,
   accepted: Size = 0,
   rejected: Map<Reason, Int> = Map(),
+
+  // Its probes that came after their trains were judged.
+  late: Size = 0,
   recent: Window = Window.new(),
 
   // When each of the recent trains was accepted.
@@ -180,6 +183,7 @@ spec fn Site.is_aged(self, before: Site, now: MonotonicTime, max_age: Duration) 
     and @turn == before.turn
     and @accepted == before.accepted
     and identical(@rejected, before.rejected)
+    and @late == before.late
 }
 
 // Whether these are the sites `before`, and all that they've lost is trains that had aged by `now`.
@@ -235,6 +239,8 @@ pub fn Sites.coarse(self, address: SiteAddress) -> Size {
 pub fn Sites.rejected_for(self, address: SiteAddress, reason: Reason) -> Int {
   @kept.get(address)?.rejected.get(reason) else 0
 }
+
+pub fn Sites.late(self, address: SiteAddress) -> Size { @kept.get(address)?.late else 0 }
 
 // Whether `list` is right for a query that begins at `start`.
 spec fn Sites.are_listed_by(self, list: SiteList, start: SiteAddress) -> Bool {
@@ -335,6 +341,7 @@ pub fn Sites.record(edit self, address: SiteAddress, verdict: Verdict) -> Bool {
   // It's counted once. Its site gets the latest turn if it's new, or if the train is accepted.
   claim if @kept.get(address) is some(site) {
     site.accepted == before.accepted(address) + Int(verdict is :accepted(_))
+      and site.late == before.late(address)
       and (every reason: Reason {
         @rejected_for(address, reason)
           == before.rejected_for(address, reason) + Int(verdict == :rejected(reason))
@@ -386,6 +393,23 @@ pub fn Sites.record(edit self, address: SiteAddress, verdict: Verdict) -> Bool {
 
   @insert(address, site)
   true
+}
+
+// Whether these are the sites `before`, with one more late probe for this site if it's kept.
+pub spec fn Sites.have_counted_late(self, address: SiteAddress, before: Sites) -> Bool {
+  @now == before.now and every each: SiteAddress {
+    if each == address and before.kept.get(each) is some(site) {
+      identical(@kept.get(each), some(Site { ..site, late: site.late + 1 }))
+    } else {
+      identical(@kept.get(each), before.kept.get(each))
+    }
+  }
+}
+
+pub fn Sites.count_late(edit self, address: SiteAddress) {
+  claim @have_counted_late(address, old self)
+
+  if edit @kept.get(address) is some(site) { site.late += 1 }
 }
 
 // A site is taken out while it's changed, and then put back, so that it's listed in the right

@@ -2,7 +2,7 @@ import sim
 import ./helpers { accepted, site }
 
 // A slow version of the rules in README.md.
-data ModelSite { address: SiteAddress, judged: List<(Verdict, MonotonicTime)> }
+data ModelSite { address: SiteAddress, judged: List<(Verdict, MonotonicTime)>, late: Int = 0 }
 
 data Model {
   min_trains: Int,
@@ -57,6 +57,10 @@ fn Model.record(edit self, address: SiteAddress, verdict: Verdict) -> Bool {
   true
 }
 
+fn Model.count_late(edit self, address: SiteAddress) {
+  if edit @kept.first_where(each => each.address == address) is some(kept) { kept.late += 1 }
+}
+
 fn Model.check(self, sites: Sites, address: SiteAddress) {
   recent = @recent_of(address)
   estimates = recent.map(measurement => measurement.estimate).sorted()
@@ -69,6 +73,7 @@ fn Model.check(self, sites: Sites, address: SiteAddress) {
   expect sites.accepted(address) == @accepted_of(address).size
   expect sites.recent(address) == recent.size
   expect sites.coarse(address) == recent.count(measurement => measurement.spread_ns < 100_000)
+  expect sites.late(address) == (@kept.first_where(each => each.address == address)?.late else 0)
   verdicts = @judged_of(address).map(each => each.0)
   for reason in Reason.all {
     expect sites.rejected_for(address, reason) == verdicts.count(each => each == :rejected(reason))
@@ -108,6 +113,12 @@ test "the sites agree with a plain list" (
     }
 
     sites.advance(model.now)
+    if Sim.below(3) == 0 {
+      late_sender = sim.one_of(addresses)
+      sites.count_late(late_sender)
+      model.count_late(late_sender)
+    }
+
     for address in addresses { model.check(sites, address) }
     model.check_list(sites, start: sim.one_of(addresses), limit: Sim.below(6))
     sender = sim.one_of(addresses)

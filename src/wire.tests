@@ -86,6 +86,7 @@ test "the longest site report is no larger than the shortest query" {
     min_trains: most,
     open: most,
     rejected: Map.of(Reason.all, reason => (reason.name, most)),
+    late: most,
   }
 
   expect encode_site_report(report).size <= min_query_size
