@@ -1,5 +1,5 @@
-// Checks the built responder, for what a simulation can't show: the kernel's timestamps, the
-// largest sizes, and a log that nobody reads.
+// Checks the built responder, for what a simulation can't show: the kernel's timestamps and
+// buffer, the largest sizes, and a log that nobody reads.
 import exec
 import io
 import json { Json }
@@ -199,6 +199,27 @@ fn check_coarse_trains(port: net.Port) {
   }
 }
 
+// Returns how many 1,500-byte probes the socket of a paused responder holds.
+fn probes_held(port: net.Port) -> Int {
+  (server, socket) = start(port, log: :discard)
+  if Exec.signal(server, :stop, false) is not :done { panic("the server didn't pause") }
+  _ = tasks.sleep(200ms)
+  for id in 0..4000 { send_probe(socket, id, 0, count: 2, size: 1500) }
+  if Exec.signal(server, :cont, false) is not :done { panic("the server didn't resume") }
+  _ = tasks.sleep(1s)  // A query would be lost while the socket is still full.
+  held = query(socket).open
+  if exec.stop(server, :term, 10s) is not :exited(0) { panic("the server didn't stop cleanly") }
+  held
+}
+
+fn check_buffer_on_any_port(port: net.Port) {
+  fixed = probes_held(port)
+  picked = probes_held(0)
+  if picked != fixed {
+    panic("port 0 holds {picked} probes, and a fixed port {fixed}")
+  }
+}
+
 fn start(port: net.Port, log: exec.Stdio) -> (exec.Child, net.Socket) {
   program = Env.get("PROGRAM") else panic("PROGRAM isn't set")
 
@@ -214,8 +235,10 @@ fn start(port: net.Port, log: exec.Stdio) -> (exec.Child, net.Socket) {
   ])
   :started(server) = exec.start(command, exec.Start { output: :pipe, error: log })
     else panic("the server didn't start")
-  if Exec.stream(server, :output)?.next() is none { panic("the server didn't start") }
-  :ok(socket) = Udp.connect("127.0.0.1", port) else panic("there's no socket")
+  output = Exec.stream(server, :output)?.next() else panic("the server didn't start")
+  number = output.trim().cut_last(':').1?.to_int() else panic("the server didn't say its port")
+  listening = net.Port.of(number) else panic("{number} isn't a port")
+  :ok(socket) = Udp.connect("127.0.0.1", listening) else panic("there's no socket")
   (server, socket)
 }
 
@@ -231,6 +254,7 @@ fn main() {
   if exec.stop(server, :term, 10s) is not :exited(0) { panic("the server didn't stop cleanly") }
 
   check_coarse_trains(port)
+  check_buffer_on_any_port(port)
 
   (unread_server, unread_socket) = start(port, log: :pipe)
   check_unread_log(unread_socket)
