@@ -66,6 +66,11 @@ fn main() -> u8 {
       and Datagrams.set_option(_, :packet_info, :on) returned :done
   }
 
+  // Whatever the port, the socket that's served has asked for a 1 MiB buffer.
+  claim before responder.serve(_) {
+    Datagrams.set_option(_, :receive_buffer, :number(1_048_576)) called
+  }
+
   // Linux turns timestamps on in the background, so nothing is measured for half a second.
   claim before responder.serve(_) {
     any Timer.sleep(time) returned :woke { time >= 500ms }
