@@ -94,7 +94,7 @@ back at 0 once its coarse trains have aged out. Once the gaps are under half a m
 trains are rejected as outliers, so only larger probes help.
 
 A long, fast train can overflow the socket's buffer, and then counts as `lost`. The responder asks
-for 1 MiB, which Linux only grants up to `net.core.rmem_max`.
+for 1 MiB on any port, which Linux only grants up to `net.core.rmem_max`.
 
 ## Protocol
 
@@ -190,7 +190,8 @@ has "come" when it's been read, and timeouts and ages run on that time. Gaps and
 kernel's timestamps.
 
 Proved, for every input:
-- **Starting.** No datagram is used until half a second after timestamps were asked for.
+- **Starting.** No datagram is used until half a second after timestamps were asked for. A 1 MiB
+  buffer is asked for too, whatever the port.
 - **Reading.** A datagram is taken for a probe or a query exactly when it's laid out as above,
   and reading its fields never crashes. A probe keeps its own fields, sender, size and timestamp.
 - **Grouping.** A train is judged on all of its probes that came while it was open, in the order

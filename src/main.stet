@@ -84,6 +84,7 @@ fn main() -> u8 {
     return io.report(1, "dispersion: {e}")
   }
 
+  responder.ask_for_buffer(socket)
   if not responder.enable_timestamps(socket) {
     return io.report(1, "dispersion: this system can't timestamp datagrams")
   }

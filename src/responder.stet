@@ -9,15 +9,22 @@ import ./train { Arrival }
 import ./wire { ProbeHeader, Topic }
 
 const max_datagram_size = 65_535
+const buffer_size = 1_048_576
 
 // How long Linux is given to turn timestamps on. It doesn't say when it has.
 const warm_up_time = 500ms
 
-// The socket never holds more datagrams than this. Linux doubles its 1 MiB buffer, and charges over
-// 256 bytes for each.
-const max_queued = 8192
+// The socket never holds more datagrams than this. Linux doubles its buffer, and charges over 256
+// bytes for each.
+const max_queued = 2 * buffer_size / 256
 
 data Query { topic: Topic, received: sockets.Received }
+
+// Makes room for a long, fast train, which `Udp.listen` doesn't do on port 0. A system that grants
+// less still works for shorter trains.
+pub fn ask_for_buffer(socket: net.Socket) {
+  _ = Datagrams.set_option(socket, :receive_buffer, :number(buffer_size))
+}
 
 // Has the kernel stamp each datagram as it arrives. A clock that was read here would measure how
 // fast this program empties the socket, and not the link. Returns false if the system can't.
