@@ -1,10 +1,7 @@
 # Notes
 
 ## Open questions about the spec
-- The list query is meant to give all the kept sites, but a 512-byte query has room for only about
-  eight, and rule 7 forbids a larger reply. Rule 7 wins: a list that doesn't fit is cut short, and
-  an added field, `next`, says where to go on. Is it all right that a long list takes several
-  queries, or a larger one?
+None.
 
 ## Rules that must always hold
 1. A train with a reordered or missing probe, or with a gap beyond the configured multiple of its
@@ -49,13 +46,16 @@
   leading zero gets no reply. Link-local senders with the same address are one site, whatever their
   interface.
 - A list's reply has as many sites as fit in its query's size, counting the newline. It has `next`
-  only if some were left out.
+  only if some didn't fit, so a long list takes several queries.
+- A list shows no rejections, so a site whose new trains all fail keeps its figure there until its
+  recent ones age out.
 - Each reply of a long list is of its own moment. Following `next` finds every site that's kept
   throughout, once, but may miss one that's added or forgotten meanwhile.
 - A coarse train isn't rejected, since on a fast link only the delayed trains would be left. Its
   estimate counts like any other.
 - A probe's size is its UDP payload, without headers. With 1,472-byte probes over IPv4, the figure
   is 1.9% below the link's capacity at the IP layer.
+- Traffic that shares the link lowers the figure, with no warning.
 - Nothing checks who a sender is, and anyone may list the sites or ask about any of them.
 - A train that's under way at `listening on` loses its earlier probes, and so counts as `lost`.
 - A train is judged as soon as it has as many arrivals as its first one promised. A copy of a probe
@@ -68,9 +68,10 @@
 - A train of two probes is allowed. It has only one gap, so it's never an outlier, even if the clock
   jumps forward during it.
 - The timeout runs on when probes are read, so a train that the responder is too stalled to read in
-  time is `lost`. So is one whose probes overflow the socket's buffer.
+  time is `lost`. So is one whose probes overflow the socket's buffer, unless none of them got in,
+  and then it's counted nowhere.
 - A flood of trains can get good ones lost or crowded out, though it adds no estimate unless its own
-  trains are accepted.
+  trains are accepted. A firewall is the defence against floods and forged trains.
 - `QUERY`'s figure doesn't age: it stays until more trains are accepted. Its counts are since the
   start.
 - A query sees every probe that was read before it.

@@ -190,8 +190,8 @@ has "come" when it's been read, and timeouts and ages run on that time. Gaps and
 kernel's timestamps.
 
 Proved, for every input:
-- **Starting.** No datagram is used until half a second after timestamps were asked for. A 1 MiB
-  buffer is asked for too, whatever the port.
+- **Starting.** The responder doesn't begin to serve until it has asked for a 1 MiB buffer, whatever
+  the port, and has waited half a second since it asked for timestamps.
 - **Reading.** A datagram is taken for a probe or a query exactly when it's laid out as above,
   and reading its fields never crashes. A probe keeps its own fields, sender, size and timestamp.
 - **Grouping.** A train is judged on all of its probes that came while it was open, in the order

@@ -1,5 +1,9 @@
 # Reviews
 
+The owner has settled all the questions in the two reviews of 2027-01-07. These were mended: a site
+that's forgotten while it reports, ids that are reused with no sign, estimates just after a start,
+and the buffer on port 0. The rest stay as built, and NOTES.md has their rules.
+
 ## 2027-01-07, at 05c4cd7: no bug found
 
 ### What was tried
