@@ -66,7 +66,7 @@ fn main() -> u8 {
       and Datagrams.set_option(_, :packet_info, :on) returned :done
   }
 
-  // Whatever the port, the socket that's served has asked for a 1 MiB buffer.
+  // Whatever the port, a 1 MiB buffer has been asked for.
   claim before responder.serve(_) {
     Datagrams.set_option(_, :receive_buffer, :number(1_048_576)) called
   }
