@@ -789,3 +789,103 @@ test "an option that makes no sense is refused by name" {
 test "a second responder can't have the port" {
   with_server(() => { expect run_command("--listen 127.0.0.1:8090").exit_code == 1 })
 }
+
+test "a late probe counts for a site that was forgotten and added again since its train" {
+  with_server("--min-trains 1 --max-sites 1 --site-age 1s", () => {
+    send_from(host_9, 1, 1ms)
+    wait(2s)
+    send_from(host_10, 2, 1ms)
+    wait(2s)
+    send_from(host_9, 3, 10ms)
+    send_from(host_9, 1, 0s, [1])
+    a = query_site(host_9)
+    expect a.capacity_bps == 1_000_000 and a.accepted == 1 and a.recent == 1 and a.late == 1
+    all = query()
+    expect all.accepted == 3 and all.ignored_datagrams == 1
+  })
+}
+
+test "a train that's crowded out counts for its own site, and not for the one that crowded it" {
+  set_time_limit(120s)
+  with_server("--train-timeout 1m", () => {
+    send_from(host_9, 0, 0s, [0])
+    for id in 1..=4096 {
+      wait(1ms)
+      send_from(host_10, u64(id), 0s, [0])
+    }
+
+    var expected = blank_report(host_9, min_trains: 5)
+    expected.rejected["crowded_out"] = 1
+    expect query_site(host_9) == expected
+    expect query_site(host_10) == SiteReport { ..blank_report(host_10, min_trains: 5), open: 4096 }
+    expect ask("LIST".pad_end(512))
+      == `{"kept":1,"sites":[{"site":"192.0.2.9","capacity_bps":null,"recent":0}]}` + "\n"
+  })
+}
+
+test "a site isn't left out until its train is judged, and then its late probes don't count" {
+  with_server("--min-trains 1 --max-sites 1", () => {
+    send_from(host_9, 1, 1ms)
+    send_from(host_10, 2, 0s, [0])
+    expect query_site(host_10).open == 1 and left_out_lines().is_empty()
+
+    wait(1ms)
+    send_from(host_10, 2, 0s, [1, 1])
+    expect query_site(host_10) == blank_report(host_10, min_trains: 1)
+    all = query()
+    expect all.accepted == 2 and all.ignored_datagrams == 1
+    expect left_out_lines() == [`site="192.0.2.10"`]
+  })
+}
+
+test "a list doesn't show a site's rejections" {
+  with_server("--min-trains 1", () => {
+    reply = `{"kept":1,"sites":[{"site":"192.0.2.9","capacity_bps":10000000,"recent":1}]}` + "\n"
+    send_from(host_9, 1, 1ms)
+    expect ask("LIST".pad_end(512)) == reply
+    for id in 2..=4 { send_from(host_9, u64(id), 1ms, [1, 0]) }
+    expect ask("LIST".pad_end(512)) == reply
+    expect site_report(ask_from(host_9, "SITE")).rejected.get("reordered") == 3
+  })
+}
+
+test "all that comes before `listening on` is dropped, so a train that's under way then is lost" {
+  scenarios.run(main, autostart: false, () => {
+    socket = net.listen_udp(host_9, 4000)
+    responder = start_command("--listen 127.0.0.1:8090")
+    wait(250ms)
+    for datagram in [
+      probe_datagram(1, 0, 2, 1250),
+      concat(["QUERY".pad_end(512)]),
+      concat(["hello"]),
+    ] {
+      expect Udp.send(socket, "127.0.0.1", 8090, datagram) is :sent
+    }
+
+    expect becomes_true(1s, () => responder.stdout().contains("listening on"))
+    expect Udp.send(socket, "127.0.0.1", 8090, probe_datagram(1, 1, 2, 1250)) is :sent
+    wait(6s)
+    expect Datagrams.reply_from never called
+    report = query()
+    expect report.accepted == 0 and report.rejected.get("lost") == 1
+    expect report.ignored_datagrams == 0
+    expect query_site(host_9).rejected.get("lost") == 1
+  })
+}
+
+test "QUERY may be padded with anything, to any size" {
+  with_server(() => {
+    expect ask("QUERY".pad_end(2000, 'x')) == ask("QUERY".pad_end(512))
+    expect query().ignored_datagrams == 0
+  })
+}
+
+test "without --listen, or with a third decimal in the multiple, it doesn't start" {
+  (arguments, option) =
+    each(("", "--listen"), ("--listen 127.0.0.1:9000 --gap-multiple 1.555", "--gap-multiple"))
+  scenarios.run(main, autostart: false, () => {
+    result = run_command(arguments)
+    expect result.exit_code == 2 and result.stderr.contains(option)
+    expect not result.stdout.contains("listening on") and not result.stderr.contains("listening on")
+  })
+}
