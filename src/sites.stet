@@ -5,8 +5,9 @@ import sorted { SortedMap }
 import ./addresses { AddressSet }
 import ./median
 import ./results { TrainCount }
+import ./site { AgeKey, Place, Site }
 import ./train { BitsPerSecond, Measurement, Reason, Verdict }
-import ./window { Window, estimates_of }
+import ./window { estimates_of }
 
 // An IPv4 address and its IPv4-mapped form are one site, which goes by the first.
 pub type SiteAddress = addr.Addr where it == it.unmapped()
@@ -43,51 +44,6 @@ pub fn SiteList.cut_to(self, count: Size) -> SiteList {
   SiteList { kept: @kept, sites: @sites.first_items(count), next: @site_after(count) }
 }
 
-// The counts are since the site was added.
-type Site {
-  // The serial number of its latest accepted train, or else of the train that added it.
-  turn: Size,
-  accepted: Size = 0,
-  rejected: Map<Reason, Int> = Map(),
-
-  // Its probes that came after their trains were judged.
-  late: Size = 0,
-  recent: Window = Window.new(),
-
-  // When each of the recent trains was accepted.
-  accepted_at: Deque<MonotonicTime> = Deque(),
-}
-  claim @accepted_at.size == @recent.size() <= @accepted
-  claim @accepted_at.items().is_sorted()
-
-// Its place in the line to be forgotten. Those with no accepted train come first.
-fn Site.place(self) -> (Bool, Int) { (@accepted > 0, @turn) }
-
-fn Site.accept(edit self, measurement: Measurement, now: MonotonicTime, window: TrainCount) {
-  proved require every time in @accepted_at.items() { time <= now }
-  spec gone = Int((old @recent).size() == window)
-  claim @recent.trains() == (old @recent).trains()[gone..] + [measurement]
-  claim @accepted_at.items() == (old @accepted_at).items()[gone..] + [now]
-
-  if @recent.size() == window { @drop_oldest() }
-  @recent.push(measurement)
-  @accepted_at.push_back(now)
-  @accepted += 1
-}
-
-fn Site.drop_oldest(edit self) {
-  proved require @recent.size() > 0
-
-  @recent.drop_oldest()
-  @accepted_at.pop_front()
-}
-
-// Whether every train that the site holds is a recent one.
-spec fn Site.is_current(self, window: Int, now: MonotonicTime, max_age: Duration) -> Bool {
-  @recent.size() <= window
-    and every time in @accepted_at.items() { time <= now and now - time < max_age }
-}
-
 pub type Sites {
   pub readonly min_trains: TrainCount,
   pub readonly window: TrainCount,
@@ -102,10 +58,10 @@ pub type Sites {
   kept: Map<SiteAddress, Site> = Map(),
 
   // Every site by its place, so the first is the next to be forgotten.
-  line: SortedMap<(Bool, Int), SiteAddress> = SortedMap.new(),
+  line: SortedMap<Place, SiteAddress> = SortedMap.new(),
 
   // The sites that have a recent train, by when their oldest was accepted, and then by their turns.
-  by_age: SortedMap<(MonotonicTime, Int), SiteAddress> = SortedMap.new(),
+  by_age: SortedMap<AgeKey, SiteAddress> = SortedMap.new(),
 
   // Every site in order of address, so that a list needs no sort, and only visits what it lists.
   by_address: AddressSet = AddressSet.new(),
@@ -126,14 +82,10 @@ pub type Sites {
     @kept.get(entry.value) is some(site) and entry.key == site.place()
   }
   claim every address, site in @kept {
-    if site.accepted_at.size > 0 {
-      @by_age.get((site.accepted_at.items()[0], site.turn)) == address
-    }
+    if site.age_key() is some(key) { @by_age.get(key) == address }
   }
   claim every entry in @by_age.entries() {
-    @kept.get(entry.value) is some(site)
-      and site.accepted_at.size > 0
-      and entry.key == (site.accepted_at.items()[0], site.turn)
+    @kept.get(entry.value) is some(site) and site.age_key() == entry.key
   }
   claim every pub method {
     if (old self).is_indexed() { @is_indexed() }
@@ -170,20 +122,6 @@ spec fn Sites.is_first_in_line(self, address: SiteAddress) -> Bool {
       first.accepted == 0
     }
   }
-}
-
-// Whether this is the site `before`, less some of the trains that were accepted `max_age` or more
-// before `now`.
-spec fn Site.is_aged(self, before: Site, now: MonotonicTime, max_age: Duration) -> Bool {
-  gone = before.accepted_at.size - @accepted_at.size
-  gone >= 0
-    and @recent.trains() == before.recent.trains()[gone..]
-    and @accepted_at.items() == before.accepted_at.items()[gone..]
-    and (every at in 0..gone { now - before.accepted_at.items()[at] >= max_age })
-    and @turn == before.turn
-    and @accepted == before.accepted
-    and identical(@rejected, before.rejected)
-    and @late == before.late
 }
 
 // Whether these are the sites `before`, and all that they've lost is trains that had aged by `now`.
@@ -237,7 +175,7 @@ pub fn Sites.coarse(self, address: SiteAddress) -> Size {
 }
 
 pub fn Sites.rejected_for(self, address: SiteAddress, reason: Reason) -> Int {
-  @kept.get(address)?.rejected.get(reason) else 0
+  @kept.get(address)?.rejected_for(reason) else 0
 }
 
 pub fn Sites.late(self, address: SiteAddress) -> Size { @kept.get(address)?.late else 0 }
@@ -292,14 +230,16 @@ pub proof fn Sites.start_of_list_is_right(
 }
 
 // When the next train will age out.
-pub fn Sites.next_deadline(self) -> MonotonicTime? { (try @by_age.first()).key.0 + @max_age }
+pub fn Sites.next_deadline(self) -> MonotonicTime? {
+  (try @by_age.first()).key.accepted_at + @max_age
+}
 
 // Drops the trains that have aged out by `now`.
 pub fn Sites.advance(edit self, now: MonotonicTime) {
   require now >= @now
   claim @now == now and @are_aged(old self, now)
 
-  while @by_age.first() is some(oldest) and now - oldest.key.0 >= @max_age {
+  while @by_age.first() is some(oldest) and now - oldest.key.accepted_at >= @max_age {
     invariant @are_aged(old self, now)
 
     address = oldest.value
@@ -375,20 +315,17 @@ pub fn Sites.record(edit self, address: SiteAddress, verdict: Verdict) -> Bool {
   if not @kept.has(address) { @by_address.add(address) }
   turn = @counted
   @counted += 1
-  var site = if @kept.has(address) { @remove(address) } else { Site { turn } }
+  var site = if @kept.has(address) { @remove(address) } else { Site.new(turn) }
   prove site.recent.trains() == before.trains_of(address)
   prove site.accepted_at.items() == before.times_of(address)
   prove site.accepted == before.accepted(address)
   prove every reason: Reason {
-    (site.rejected.get(reason) else 0) == before.rejected_for(address, reason)
+    site.rejected_for(reason) == before.rejected_for(address, reason)
   }
 
   match verdict {
-    :rejected(reason) => site.rejected.get_or_insert(reason, 0) += 1
-    :accepted(measurement) => {
-      site.accept(measurement, @now, @window)
-      site.turn = turn
-    }
+    :rejected(reason) => site.reject(reason)
+    :accepted(measurement) => site.accept(measurement, turn, @now, @window)
   }
 
   @insert(address, site)
@@ -399,7 +336,7 @@ pub fn Sites.record(edit self, address: SiteAddress, verdict: Verdict) -> Bool {
 pub spec fn Sites.have_counted_late(self, address: SiteAddress, before: Sites) -> Bool {
   @now == before.now and every each: SiteAddress {
     if each == address and before.kept.get(each) is some(site) {
-      identical(@kept.get(each), some(Site { ..site, late: site.late + 1 }))
+      @kept.get(each) is some(counted) and counted.has_counted_late(site)
     } else {
       identical(@kept.get(each), before.kept.get(each))
     }
@@ -409,7 +346,7 @@ pub spec fn Sites.have_counted_late(self, address: SiteAddress, before: Sites) -
 pub fn Sites.count_late(edit self, address: SiteAddress) {
   claim @have_counted_late(address, old self)
 
-  if edit @kept.get(address) is some(site) { site.late += 1 }
+  if edit @kept.get(address) is some(site) { site.count_late() }
 }
 
 // A site is taken out while it's changed, and then put back, so that it's listed in the right
@@ -427,7 +364,7 @@ fn Sites.remove(edit self, address: SiteAddress) -> Site {
 
   site = @kept.swap_remove(address) else panic("only a site that's kept is removed")
   _ = @line.remove(site.place())
-  if site.accepted_at.first() is some(oldest) { _ = @by_age.remove((oldest, site.turn)) }
+  if site.age_key() is some(key) { _ = @by_age.remove(key) }
   site
 }
 
@@ -443,6 +380,6 @@ fn Sites.insert(edit self, address: SiteAddress, take site: Site) {
   claim @now == old @now and @counted == old @counted and identical(@by_address, old @by_address)
 
   _ = @line.put(site.place(), address)
-  if site.accepted_at.first() is some(oldest) { _ = @by_age.put((oldest, site.turn), address) }
+  if site.age_key() is some(key) { _ = @by_age.put(key, address) }
   @kept[address] = site
 }
