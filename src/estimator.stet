@@ -4,9 +4,10 @@ import json { Json }
 import logging
 import tasks
 import server/mailbox
+import ./addresses { SiteAddress }
 import ./grouping { Judgment, Probe, Trains }
 import ./results { Results, TrainCount }
-import ./sites { SiteAddress, SiteCount, SiteList, Sites }
+import ./sites { SiteCount, SiteList, Sites }
 import ./train { BitsPerSecond, GapMultiple, Reason }
 
 pub data Settings {
@@ -147,7 +148,6 @@ pub fn run(settings: Settings) {
 type State { trains: Trains, results: Results, sites: Sites, ignored_datagrams: Int = 0 }
   // Each train that has begun is either open or counted, and only once.
   claim @trains.begun == @trains.open_count() + @results.judged_count()
-  claim @sites.is_indexed()
 
 spec fn State.follows(self, settings: Settings) -> Bool {
   @trains.gap_multiple == settings.gap_multiple

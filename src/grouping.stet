@@ -2,7 +2,7 @@
 import addr
 import lru { Lru }
 import sorted { SortedMap }
-import ./sites { SiteAddress }
+import ./addresses { SiteAddress }
 import ./train { Arrival, GapMultiple, Verdict }
 
 // A judged train is remembered, so that a straggler or a copy doesn't count as another train.

@@ -1,6 +1,6 @@
 import addr
 import ./grouping { Probe, TrainKey }
-import ./sites { SiteAddress }
+import ./addresses { SiteAddress }
 import ./train { Arrival, BitsPerSecond, Measurement, ProbeCount, Verdict }
 
 pub fn key(id: Int, from: Str = "192.0.2.1:4000") -> TrainKey {

@@ -4,7 +4,7 @@ import sockets
 import tasks
 import ./estimator
 import ./grouping { Probe, TrainKey }
-import ./sites { SiteAddress }
+import ./addresses { SiteAddress }
 import ./train { Arrival }
 import ./wire { ProbeHeader, Topic }
 

@@ -1,6 +1,6 @@
 // One kept site: its counts, its recent trains, and where those put it among the other sites.
 import ./results { TrainCount }
-import ./train { Measurement, Reason }
+import ./train { Reason, Verdict }
 import ./window { Window }
 
 // The counts are since the site was added.
@@ -58,36 +58,72 @@ pub spec fn Site.is_aged(self, before: Site, now: MonotonicTime, max_age: Durati
     and @late == before.late
 }
 
+// Whether this is the site `before`, with one more train. Only an accepted one gives it the turn.
+pub spec fn Site.has_counted(
+  self,
+  verdict: Verdict,
+  turn: Size,
+  now: MonotonicTime,
+  window: TrainCount,
+  before: Site,
+) -> Bool {
+  gone = Int(before.recent.size() == window)
+  trains_are_right = match verdict {
+    :rejected(_) => identical(self, Site { ..before, rejected: @rejected })
+    :accepted(measurement) => @recent.trains() == before.recent.trains()[gone..] + [measurement]
+      and @accepted_at.items() == before.accepted_at.items()[gone..] + [now]
+      and @accepted == before.accepted + 1
+      and @turn == turn
+  }
+
+  trains_are_right and @late == before.late and every reason: Reason {
+    @rejected_for(reason) == before.rejected_for(reason) + Int(verdict == :rejected(reason))
+  }
+}
+
+// Whether this is the site `before`, less its oldest recent train.
+pub spec fn Site.has_dropped_oldest(self, before: Site) -> Bool {
+  before.recent.size() > 0
+    and @recent.trains() == before.recent.trains()[1..]
+    and @accepted_at.items() == before.accepted_at.items()[1..]
+    and @turn == before.turn
+    and @accepted == before.accepted
+    and identical(@rejected, before.rejected)
+    and @late == before.late
+}
+
 // Whether this is the site `before`, with one more late probe.
 pub spec fn Site.has_counted_late(self, before: Site) -> Bool {
   identical(self, Site { ..before, late: before.late + 1 })
 }
 
-pub fn Site.accept(
+pub fn Site.count_train(
   edit self,
-  measurement: Measurement,
+  verdict: Verdict,
   turn: Size,
   now: MonotonicTime,
   window: TrainCount,
 ) {
   proved require every time in @accepted_at.items() { time <= now }
-  spec gone = Int((old @recent).size() == window)
-  claim @recent.trains() == (old @recent).trains()[gone..] + [measurement]
-  claim @accepted_at.items() == (old @accepted_at).items()[gone..] + [now]
+  claim @has_counted(verdict, turn, now, window, old self)
 
-  if @recent.size() == window { @drop_oldest() }
-  @recent.push(measurement)
-  @accepted_at.push_back(now)
-  @accepted += 1
-  @turn = turn
+  match verdict {
+    :rejected(reason) => @rejected.get_or_insert(reason, 0) += 1
+    :accepted(measurement) => {
+      if @recent.size() == window { @drop_oldest() }
+      @recent.push(measurement)
+      @accepted_at.push_back(now)
+      @accepted += 1
+      @turn = turn
+    }
+  }
 }
-
-pub fn Site.reject(edit self, reason: Reason) { @rejected.get_or_insert(reason, 0) += 1 }
 
 pub fn Site.count_late(edit self) { @late += 1 }
 
 pub fn Site.drop_oldest(edit self) {
   proved require @recent.size() > 0
+  claim @has_dropped_oldest(old self)
 
   @recent.drop_oldest()
   @accepted_at.pop_front()

@@ -1,8 +1,9 @@
 // The datagrams that the responder reads and writes. README.md has their layout.
 import addr
 import json
+import ./addresses { SiteAddress }
 import ./estimator { Report, SiteReport }
-import ./sites { SiteAddress, SiteList }
+import ./sites { SiteList }
 import ./train { ProbeCount }
 
 // A sender's address can be forged, so a query has to be padded to the size of the longest report.
