@@ -7,7 +7,8 @@ import server/mailbox
 import ./addresses { SiteAddress }
 import ./grouping { Judgment, Probe, Trains }
 import ./results { Results, TrainCount }
-import ./sites { SiteCount, SiteList, Sites }
+import ./site_list { SiteList }
+import ./sites { SiteCount, Sites }
 import ./train { BitsPerSecond, GapMultiple, Reason }
 
 pub data Settings {
@@ -187,7 +188,7 @@ fn State.handle(edit self, request: Request, now: MonotonicTime) -> Answer {
     :query => identical(self, old self) and result == :report(@report())
     :site_query(site) => identical(self, old self) and result == :site_report(@site_report(site))
     :list_query(start, limit) =>
-      identical(self, old self) and result == :site_list(@sites.list(start, limit))
+      identical(self, old self) and result == :site_list(SiteList.new(@sites, start, limit))
     :unreadable =>
       identical(self, State { ..old self, ignored_datagrams: old @ignored_datagrams + 1 })
     :probe(_) => true
@@ -243,7 +244,7 @@ fn State.handle(edit self, request: Request, now: MonotonicTime) -> Answer {
   match request {
     :query => return :report(@report())
     :site_query(site) => return :site_report(@site_report(site))
-    :list_query(start, limit) => return :site_list(@sites.list(start, limit))
+    :list_query(start, limit) => return :site_list(SiteList.new(@sites, start, limit))
     :unreadable => @ignored_datagrams += 1
     :probe(probe) => match @trains.add(probe, now) {
       :waiting => {}

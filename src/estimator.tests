@@ -1,7 +1,7 @@
 import concurrency_check { Call, Timing }
 import system { FakeLog }
 import ./helpers { key, probe, site }
-import ./sites { ListedSite }
+import ./site_list { ListedSite }
 import ./train { Arrival }
 import ./wire
 

@@ -7,7 +7,7 @@ import server/scenarios {
 }
 import ./estimator { Report, SiteReport }
 import ./helpers { probe_datagram }
-import ./sites { ListedSite, SiteList }
+import ./site_list { ListedSite, SiteList }
 import ./train { Reason }
 
 with scenarios

@@ -1,5 +1,4 @@
-// What each site's judged trains add up to: its own counts, and its own figure.
-import json { Json }
+// The rules for which sites are kept, which of their trains are recent, and what their figures are.
 import ./addresses { SiteAddress }
 import ./median
 import ./results { TrainCount }
@@ -8,36 +7,6 @@ import ./train { BitsPerSecond, Measurement, Reason, Verdict }
 import ./window { estimates_of }
 
 pub type SiteCount = Int where 1 <= it <= 100_000
-
-pub data ListedSite { site: SiteAddress, capacity_bps: BitsPerSecond?, recent: Size }
-
-pub ListedSite is Json { writes_null = true }
-
-// Some of the kept sites, in order of address. If more follow them, `next` is the first of those.
-pub data SiteList { kept: Size, sites: List<ListedSite>, next: SiteAddress? }
-
-pub SiteList is Json
-
-// Whether this has the first sites of `whole`, and `next` is the first that it leaves out.
-pub spec fn SiteList.is_start_of(self, whole: SiteList) -> Bool {
-  @kept == whole.kept
-    and @sites.size <= whole.sites.size
-    and @sites == whole.sites[..@sites.size]
-    and if @sites.size < whole.sites.size {
-      @next == whole.sites[@sites.size].site
-    } else {
-      @next == whole.next
-    }
-}
-
-// The site that follows the first `count` of the list.
-pub fn SiteList.site_after(self, count: Size) -> SiteAddress? { @sites.get(count)?.site else @next }
-
-pub fn SiteList.cut_to(self, count: Size) -> SiteList {
-  claim result.is_start_of(self) and result.sites.size == min(count, @sites.size)
-
-  SiteList { kept: @kept, sites: @sites.first_items(count), next: @site_after(count) }
-}
 
 pub type Sites {
   pub readonly min_trains: TrainCount,
@@ -61,7 +30,7 @@ pub type Sites {
   // A site that has a recent train is never forgotten.
   claim every pub method {
     every address: SiteAddress {
-      if (old self).recent(address) > 0 { @table.sites.has(address) }
+      if (old self).recent(address) > 0 { @keeps(address) }
     }
   }
 
@@ -84,13 +53,17 @@ spec fn Sites.is_first_in_line(self, address: SiteAddress) -> Bool {
   }
 }
 
+spec fn Sites.is_first_in_line_recent(self) -> Bool {
+  any first, site in @table.sites { @is_first_in_line(first) and site.recent.size() > 0 }
+}
+
 // Whether these are the sites `before`, and all that they've lost is trains that had aged by `now`.
 spec fn Sites.are_aged(self, before: Sites, now: MonotonicTime) -> Bool {
   every address: SiteAddress {
     if before.table.sites.get(address) is some(earlier) {
       @table.sites.get(address) is some(site) and site.is_aged(earlier, now, @max_age)
     } else {
-      not @table.sites.has(address)
+      not @keeps(address)
     }
   }
 }
@@ -103,12 +76,14 @@ pub fn Sites.new(
 ) -> Sites {
   require max_age > 0s
   claim result.min_trains == min_trains and result.window == window
-  claim result.max_age == max_age
-    and result.max_sites == max_sites
-    and result.table.sites.is_empty()
+  claim result.max_age == max_age and result.max_sites == max_sites and result.kept_count() == 0
 
   Sites { min_trains, window, max_age, max_sites }
 }
+
+pub fn Sites.keeps(self, address: SiteAddress) -> Bool { @table.sites.has(address) }
+
+pub fn Sites.kept_count(self) -> Size { @table.sites.size }
 
 pub fn Sites.figure(self, address: SiteAddress) -> BitsPerSecond? {
   claim (result is none) == (@trains_of(address).size < @min_trains)
@@ -143,52 +118,11 @@ pub fn Sites.rejected_for(self, address: SiteAddress, reason: Reason) -> Int {
 
 pub fn Sites.late(self, address: SiteAddress) -> Size { @table.sites.get(address)?.late else 0 }
 
-// Whether `list` is right for a query that begins at `start`.
-spec fn Sites.are_listed_by(self, list: SiteList, start: SiteAddress) -> Bool {
-  list.kept == @table.sites.size
-    and (every later in 0..list.sites.size {
-      every earlier in 0..later { list.sites[earlier].site.is_before(list.sites[later].site) }
-    })
-    and (every listed in list.sites {
-      @table.sites.has(listed.site)
-        and list.covers(listed.site, start)
-        and listed.capacity_bps == @figure(listed.site)
-        and listed.recent == @recent(listed.site)
-    })
-    and (every address, _ in @table.sites {
-      if list.covers(address, start) {
-        any listed in list.sites { listed.site == address }
-      }
-    })
-    and if list.next is some(next) { @table.sites.has(next) and not next.is_before(start) }
-}
+// The first `limit` kept sites from `start` on, in order of address.
+pub fn Sites.addresses_from(self, start: SiteAddress, limit: Int) -> List<SiteAddress> {
+  require limit > 0
 
-spec fn SiteList.covers(self, address: SiteAddress, start: SiteAddress) -> Bool {
-  not address.is_before(start) and if @next is some(next) { address.is_before(next) }
-}
-
-// Lists the kept sites from `start` on, and stops after `limit` of them.
-pub fn Sites.list(self, start: SiteAddress, limit: Size) -> SiteList {
-  claim @are_listed_by(result, start)
-  claim result.sites.size <= limit and (result.next is none or result.sites.size == limit)
-
-  found = @table.by_address.first_from(start, limit + 1)
-  sites = found.first_items(limit).map(site => {
-    ListedSite { site, capacity_bps: @figure(site), recent: @recent(site) }
-  })
-
-  SiteList { kept: @table.sites.size, sites, next: found.get(limit) }
-}
-
-// A list that's cut short to fit its reply is still right.
-pub proof fn Sites.start_of_list_is_right(
-  self,
-  list: SiteList,
-  part: SiteList,
-  start: SiteAddress,
-) {
-  require @are_listed_by(list, start) and part.is_start_of(list)
-  claim @are_listed_by(part, start)
+  @table.by_address.first_from(start, limit)
 }
 
 // When the next train will age out.
@@ -212,7 +146,7 @@ pub fn Sites.advance(edit self, now: MonotonicTime) {
 // left out.
 pub fn Sites.record(edit self, address: SiteAddress, verdict: Verdict) -> Bool {
   spec before = old self
-  claim @now == before.now and result == @table.sites.has(address)
+  claim @now == before.now and result == @keeps(address)
 
   // Only its own accepted train changes a site's figure, even when a train takes a site's place.
   claim every site: SiteAddress {
@@ -228,12 +162,9 @@ pub fn Sites.record(edit self, address: SiteAddress, verdict: Verdict) -> Bool {
   }
 
   // The site gets a place, unless it needs that of the first in line, which has a recent train.
-  spec needs_room =
-    not before.table.sites.has(address) and before.table.sites.size == before.max_sites
+  spec needs_room = not before.keeps(address) and before.kept_count() == before.max_sites
   claim if not result {
-    identical(self, before) and needs_room and any first, site in before.table.sites {
-      before.is_first_in_line(first) and site.recent.size() > 0
-    }
+    identical(self, before) and needs_room and before.is_first_in_line_recent()
   }
 
   // It's counted once. Its site gets the latest turn if it's new, or if the train is accepted.
@@ -255,10 +186,10 @@ pub fn Sites.record(edit self, address: SiteAddress, verdict: Verdict) -> Bool {
   claim every other: SiteAddress {
     other == address
       or identical(@table.sites.get(other), before.table.sites.get(other))
-      or (needs_room and before.is_first_in_line(other) and not @table.sites.has(other))
+      or (needs_room and before.is_first_in_line(other) and not @keeps(other))
   }
 
-  if @table.sites.has(address) {
+  if @keeps(address) {
     @table.count_train(address, verdict, @now, @window)
   } else {
     if not @make_room() { return false }
@@ -271,24 +202,20 @@ pub fn Sites.record(edit self, address: SiteAddress, verdict: Verdict) -> Bool {
 // If every place is taken, forgets the first in line. Returns false if that has a recent train.
 fn Sites.make_room(edit self) -> Bool {
   spec before = old self
-  spec is_full = before.table.sites.size == before.max_sites
-  claim result == (@table.sites.size < @max_sites)
+  spec is_full = before.kept_count() == before.max_sites
+  claim result == (@kept_count() < @max_sites)
   claim @now == before.now and @table.next_turn == before.table.next_turn
-  claim if not result {
-    identical(self, before) and any first, site in before.table.sites {
-      before.is_first_in_line(first) and site.recent.size() > 0
-    }
-  }
+  claim if not result { identical(self, before) and before.is_first_in_line_recent() }
 
   claim every address: SiteAddress {
     identical(@table.sites.get(address), before.table.sites.get(address))
       or (is_full
         and before.is_first_in_line(address)
         and before.recent(address) == 0
-        and not @table.sites.has(address))
+        and not @keeps(address))
   }
 
-  if @table.sites.size < @max_sites { return true }
+  if @kept_count() < @max_sites { return true }
   first = @table.first_in_line()
   if @recent(first) > 0 { return false }
   @table.remove(first)

@@ -1,5 +1,6 @@
 import sim
 import ./helpers { accepted, site }
+import ./site_list { ListedSite, SiteList }
 
 // A slow version of the rules in README.md.
 data ModelSite { address: SiteAddress, judged: List<(Verdict, MonotonicTime)>, late: Int = 0 }
@@ -88,7 +89,7 @@ fn Model.check_list(self, sites: Sites, start: SiteAddress, limit: Size) {
     ListedSite { site: address, capacity_bps: sites.figure(address), recent: sites.recent(address) }
   })
 
-  expect sites.list(start, limit)
+  expect SiteList.new(sites, start, limit)
     == SiteList { kept: @kept.size, sites: listed, next: addresses.get(limit) }
 }
 
@@ -126,28 +127,6 @@ test "the sites agree with a plain list" (
     expect sites.record(sender, verdict) == model.record(sender, verdict)
     for address in addresses { model.check(sites, address) }
     model.check_list(sites, start: sim.one_of(addresses), limit: Sim.below(6))
-  }
-}
-
-test "sites are listed by numeric value, with IPv4 first" {
-  in_order = [
-    "0.0.0.0",
-    "9.0.0.0",
-    "10.0.0.0",
-    "128.0.0.0",
-    "255.255.255.255",
-    "::",
-    "::1",
-    "::ffff:ffff:ffff:ffff",
-    "0:0:0:1::",
-    "2001:db8::9",
-    "2001:db8::10",
-    "ffff:ffff:ffff:ffff:ffff:ffff:ffff:ffff",
-  ].map(site)
-  var sites = Sites.new(min_trains: 1, window: 1, max_age: 10s, max_sites: 20)
-  for address in reverse in_order { expect sites.record(address, :rejected(:lost)) }
-  for at, start in in_order {
-    expect sites.list(start, limit: 20).sites.map(listed => listed.site) == in_order[at..]
   }
 }
 

@@ -3,7 +3,7 @@ import addr
 import json
 import ./addresses { SiteAddress }
 import ./estimator { Report, SiteReport }
-import ./sites { SiteList }
+import ./site_list { SiteList }
 import ./train { ProbeCount }
 
 // A sender's address can be forged, so a query has to be padded to the size of the longest report.

@@ -1,5 +1,5 @@
 import ./helpers { probe_datagram, site }
-import ./sites { ListedSite }
+import ./site_list { ListedSite }
 import ./train { Reason }
 
 test "a probe's fields are big-endian, and what follows them is padding" {
