@@ -12,6 +12,12 @@ import ./train { Reason }
 
 with scenarios
 
+// As text, the first three are in another order than they are as numbers.
+const site_a: Host = "192.0.2.9"
+const site_b: Host = "192.0.2.10"
+const site_c: Host = "192.0.2.100"
+const site_d: Host = "192.0.2.101"
+
 fn with_server(options: Str = "", listen: Str = "127.0.0.1:8090", scenario: fn()) {
   arguments = "--listen {listen} {options}"
   scenarios.run(main, settings: arguments.words().list(), () => {
@@ -30,28 +36,41 @@ fn query() -> Report {
   json.try_decode<Report>(ask("QUERY".pad_end(512))) else panic("the query got no report")
 }
 
-fn new_sender() -> net.Socket {
-  :ok(socket) = Udp.connect("127.0.0.1", 8090) else panic("there's no socket")
-  socket
+fn send(site: Host, datagram: [u8], port: net.Port = 4000) {
+  socket = net.listen_udp(site, port) catch e { panic("there's no socket: {e}") }
+  responder: Host = if site.has(':') { "::1" } else { "127.0.0.1" }
+  expect Udp.send(socket, responder, 8090, datagram) is :sent
 }
 
-// Sends a train of four probes. Each is a sequence number, and the pause before it.
-fn send_train(sender: net.Socket, id: u64, probes: [(u16, Duration)], size: Size = 1500) {
-  for (sequence, pause) in probes {
-    _ = tasks.sleep(pause)
-    expect Udp.write(sender, probe_datagram(id, sequence, 4, size)) is :sent
+// Sends one probe of a pair.
+fn send_probe(site: Host, id: Int, sequence: u16) {
+  send(site, probe_datagram(u64(id), sequence, 2, 1250))
+}
+
+// Sends probes `gap` apart, from a train of `count`. They're all sent in order, unless `sequences`
+// says otherwise. At 1,250 bytes, a gap of 1 ms measures 10 Mbit/s, and one of 10 ms measures 1.
+fn send_train(
+  site: Host,
+  id: Int,
+  gap: Duration,
+  sequences: [u16]? = none,
+  count: u16 = 2,
+  size: Size = 1250,
+  port: net.Port = 4000,
+) {
+  in_order = List.filled_by(count, at => u16(at))
+  for place, sequence in sequences else in_order {
+    if place > 0 { _ = tasks.sleep(gap) }
+    send(site, probe_datagram(u64(id), sequence, count, size), port)
   }
 }
 
-// Sends a train of two probes.
-fn send_pair(sender: net.Socket, id: u64, spread: Duration, size: Size = 1500) {
-  expect Udp.write(sender, probe_datagram(id, 0, 2, size)) is :sent
-  _ = tasks.sleep(spread)
-  expect Udp.write(sender, probe_datagram(id, 1, 2, size)) is :sent
-}
-
-fn spaced(gap: Duration, sequences: [u16] = [0, 1, 2, 3]) -> List<(u16, Duration)> {
-  sequences.map(sequence => (sequence, gap))
+// Sends a whole train in order, with these gaps.
+fn send_uneven_train(site: Host, id: Int, gaps: [Duration]) {
+  for at, gap in [0s] + gaps {
+    _ = tasks.sleep(gap)
+    send(site, probe_datagram(u64(id), u16(at), u16(gaps.size + 1), 1250))
+  }
 }
 
 test "a new responder has no figure" {
@@ -66,24 +85,23 @@ test "a new responder has no figure" {
 
 test "the fifth accepted train publishes the median, and rejected ones leave it alone" {
   with_server(() => {
-    sender = new_sender()
     for id, gap in [1ms, 2ms, 3ms, 4ms, 50ms] {
       expect query().capacity_bps is none
-      send_train(sender, u64(id), spaced(gap))
+      send_train(site_a, id, gap, count: 4)
     }
 
-    expect query().capacity_bps == 4_000_000
-    send_train(sender, 10, spaced(1ms, [0, 2, 1, 3]))
-    send_train(sender, 11, spaced(1ms, [0, 1, 1, 2]))
-    send_train(sender, 12, spaced(1ms, [0, 1, 3]))
-    send_train(sender, 13, [(0, 1ms), (1, 1ms), (2, 4ms), (3, 1ms)])
-    send_train(sender, 14, spaced(1ms, [0, 1]))
-    send_train(sender, 14, spaced(1ms, [2, 3]), size: 1499)
+    expect query().capacity_bps == 3_333_333
+    send_train(site_a, 10, 1ms, [0, 2, 1, 3], count: 4)
+    send_train(site_a, 11, 1ms, [0, 1, 1, 2], count: 4)
+    send_train(site_a, 12, 1ms, [0, 1, 3], count: 4)
+    send_uneven_train(site_a, 13, [1ms, 4ms, 1ms])
+    send_train(site_a, 14, 1ms, [0, 1], count: 4)
+    send_train(site_a, 14, 1ms, [2, 3], count: 4, size: 1249)
     expect query().open == 1
 
     wait(5s)
     report = query()
-    expect report.capacity_bps == 4_000_000 and report.accepted == 5 and report.open == 0
+    expect report.capacity_bps == 3_333_333 and report.accepted == 5 and report.open == 0
     for reason in ["reordered", "duplicated", "lost", "outlier_gap", "mismatched"] {
       expect report.rejected.get(reason) == 1
     }
@@ -93,7 +111,10 @@ test "the fifth accepted train publishes the median, and rejected ones leave it 
 test "senders that use the same id at once don't spoil each other's trains" {
   with_server(() => {
     simulate(only: [], () => {
-      _ = tasks.map_index(5, _ => send_train(new_sender(), 1, spaced(200ms)))
+      _ = tasks.map_index(
+        5,
+        at => send_train(site_a, 1, 200ms, count: 4, port: net.Port(4000 + at)),
+      )
     })
 
     report = query()
@@ -103,11 +124,10 @@ test "senders that use the same id at once don't spoil each other's trains" {
 
 test "senders that differ only by address have their own trains" {
   with_server(() => {
-    senders = [net.listen_udp("127.0.0.2", 4000), net.listen_udp("127.0.0.3", 4000)]
     for sequence in [u16(0), 1] {
-      for sender in senders {
+      for site in [site_a, site_b] {
         wait(1ms)
-        expect Udp.send(sender, "127.0.0.1", 8090, probe_datagram(1, sequence, 2)) is :sent
+        send_probe(site, 1, sequence)
       }
     }
 
@@ -156,7 +176,7 @@ test "on every IPv6 and IPv4 address, each reply comes from the address that was
 
 test "a shutdown doesn't wait for an open train" {
   with_server(() => {
-    send_train(new_sender(), 1, spaced(1ms, [0]))
+    send_train(site_a, 1, 1ms, [0], count: 4)
     expect query().open == 1
     since = checkpoint()
     send_sigterm()
@@ -166,19 +186,17 @@ test "a shutdown doesn't wait for an open train" {
 
 test "the minimum and the window can be set" {
   with_server("--min-trains 1 --window 1", () => {
-    sender = new_sender()
-    send_train(sender, 1, spaced(2ms))
-    expect query().capacity_bps == 6_000_000
-    send_train(sender, 2, spaced(1ms))
-    expect query().capacity_bps == 12_000_000
+    send_train(site_a, 1, 2ms, count: 4)
+    expect query().capacity_bps == 5_000_000
+    send_train(site_a, 2, 1ms, count: 4)
+    expect query().capacity_bps == 10_000_000
   })
 }
 
 test "the gap multiple and the timeout can be set" {
   with_server("--gap-multiple 1.5 --train-timeout 1m", () => {
-    sender = new_sender()
-    send_train(sender, 1, [(0, 0s), (1, 10s), (2, 15s), (3, 10s)])
-    send_train(sender, 2, [(0, 0s), (1, 10s), (2, 16s), (3, 10s)])
+    send_uneven_train(site_a, 1, [10s, 15s, 10s])
+    send_uneven_train(site_a, 2, [10s, 16s, 10s])
     report = query()
     expect report.accepted == 1 and report.rejected.get("outlier_gap") == 1
   })
@@ -186,11 +204,10 @@ test "the gap multiple and the timeout can be set" {
 
 test "by default a gap may be three median gaps, and a train has five seconds" {
   with_server(() => {
-    sender = new_sender()
-    send_train(sender, 1, [(0, 0s), (1, 100ms), (2, 300ms), (3, 100ms)])
-    send_train(sender, 2, [(0, 0s), (1, 100ms), (2, 301ms), (3, 100ms)])
-    send_train(sender, 3, [(0, 0s), (1, 2s), (2, 2s), (3, 999ms)])
-    send_train(sender, 4, [(0, 0s), (1, 2s), (2, 2s), (3, 1s)])
+    send_uneven_train(site_a, 1, [100ms, 300ms, 100ms])
+    send_uneven_train(site_a, 2, [100ms, 301ms, 100ms])
+    send_uneven_train(site_a, 3, [2s, 2s, 999ms])
+    send_uneven_train(site_a, 4, [2s, 2s, 1s])
     report = query()
     expect report.accepted == 2 and report.ignored_datagrams == 1
     expect report.rejected.get("outlier_gap") == 1 and report.rejected.get("lost") == 1
@@ -199,44 +216,41 @@ test "by default a gap may be three median gaps, and a train has five seconds" {
 
 test "a copy of an accepted train that comes within a long timeout is ignored" {
   with_server("--min-trains 1 --train-timeout 2m", () => {
-    sender = new_sender()
-    send_pair(sender, 1, spread: 10ms, size: 1000)
+    send_train(site_a, 1, 10ms, size: 1000)
     wait(62s)
-    send_pair(sender, 1, spread: 100ms, size: 1000)
+    send_train(site_a, 1, 100ms, size: 1000)
     report = query()
     expect report.capacity_bps == 800_000 and report.accepted == 1
     expect report.open == 0 and report.ignored_datagrams == 2
   })
 }
 
-// Sends one probe of train 1 at a given time, and returns the report that follows it.
-fn report_after_probe(sender: net.Socket, sequence: u16, at: MonotonicTime) -> Report {
-  wait(at - Clock.monotonic())
-  expect Udp.write(sender, probe_datagram(1, sequence, 2)) is :sent
+// Sends the first probe of A's train 1 at a given time, and returns the report that follows it.
+fn report_after_first_probe(at: MonotonicTime) -> Report {
+  wait_until(at)
+  send_probe(site_a, 1, sequence: 0)
   query()
 }
 
 test "a rejected train is remembered for a long timeout, and no longer" {
   with_server("--train-timeout 2m", () => {
-    sender = new_sender()
-    expect Udp.write(sender, probe_datagram(1, 1, 2)) is :sent
+    send_probe(site_a, 1, sequence: 1)
     judged = Clock.monotonic()
-    expect report_after_probe(sender, 0, at: judged).rejected.get("reordered") == 1
-    within = report_after_probe(sender, 0, at: judged + 119s)
+    expect report_after_first_probe(at: judged).rejected.get("reordered") == 1
+    within = report_after_first_probe(at: judged + 119s)
     expect within.open == 0 and within.ignored_datagrams == 1
-    beyond = report_after_probe(sender, 0, at: judged + 121s)
+    beyond = report_after_first_probe(at: judged + 121s)
     expect beyond.open == 1 and beyond.ignored_datagrams == 1
   })
 }
 
 test "by default a train is remembered for a minute" {
   with_server(() => {
-    sender = new_sender()
-    send_pair(sender, 1, spread: 10ms)
+    send_train(site_a, 1, 10ms)
     judged = Clock.monotonic()
-    within = report_after_probe(sender, 0, at: judged + 59s)
+    within = report_after_first_probe(at: judged + 59s)
     expect within.accepted == 1 and within.open == 0 and within.ignored_datagrams == 1
-    beyond = report_after_probe(sender, 0, at: judged + 61s)
+    beyond = report_after_first_probe(at: judged + 61s)
     expect beyond.open == 1 and beyond.ignored_datagrams == 1
   })
 }
@@ -245,23 +259,21 @@ test "by default a train is remembered for a minute" {
 test "by default the median is of the latest 1,000 trains" {
   set_time_limit(120s)
   with_server(() => {
-    sender = new_sender()
-    for id in 0..1000 { send_train(sender, u64(id), spaced(2ms)) }
-    for id in 1000..1500 { send_train(sender, u64(id), spaced(1ms)) }
-    expect query().capacity_bps == 6_000_000
-    send_train(sender, 1500, spaced(1ms))
-    expect query().capacity_bps == 12_000_000
+    for id in 0..1000 { send_train(site_a, id, 2ms, count: 4) }
+    for id in 1000..1500 { send_train(site_a, id, 1ms, count: 4) }
+    expect query().capacity_bps == 5_000_000
+    send_train(site_a, 1500, 1ms, count: 4)
+    expect query().capacity_bps == 10_000_000
   })
 }
 
 test "the figure and the counts don't age" {
   with_server("--min-trains 1", () => {
-    sender = new_sender()
-    send_train(sender, 1, spaced(1ms))
-    send_train(sender, 2, spaced(1ms, [0, 2, 1, 3]))
+    send_train(site_a, 1, 1ms, count: 4)
+    send_train(site_a, 2, 1ms, [0, 2, 1, 3], count: 4)
     before = query()
     wait(24h * 400)
-    expect before.capacity_bps == 12_000_000 and query() == before
+    expect before.capacity_bps == 10_000_000 and query() == before
   })
 }
 
@@ -270,7 +282,7 @@ test "the figure and the counts don't age" {
 test "a change of date doesn't move a train's deadline" {
   change = each(-1h, 1h)
   with_server(() => {
-    send_train(new_sender(), 1, spaced(1ms, [0, 1]))
+    send_train(site_a, 1, 1ms, [0, 1], count: 4)
     move_clock(change)
     wait(4s)
     expect query().open == 1
@@ -279,33 +291,10 @@ test "a change of date doesn't move a train's deadline" {
   })
 }
 
-const site_a: Host = "192.0.2.1"
-const site_b: Host = "192.0.2.2"
-const site_c: Host = "192.0.2.3"
-const site_d: Host = "192.0.2.4"
-
-// Sends a pair of probes. At 1,250 bytes they measure 10 Mbit/s if they're 1 ms apart, and 1 at 10.
-fn send_from(
-  site: Host,
-  id: u64,
-  gap: Duration,
-  sequences: [u16] = [0, 1],
-  port: net.Port = 4000,
-  size: Size = 1250,
-) {
-  socket = net.listen_udp(site, port) catch e { panic("there's no socket: {e}") }
-  responder: Host = if site.has(':') { "::1" } else { "127.0.0.1" }
-  for place, sequence in sequences {
-    if place > 0 { _ = tasks.sleep(gap) }
-    expect Udp.send(socket, responder, 8090, probe_datagram(id, sequence, 2, size)) is :sent
-  }
-}
-
 // A scene's network only delivers to its own machines, so this returns the reply as it was sent.
 fn ask_from(site: Host, text: Str) -> Text {
   earlier = Datagrams.reply_from.calls.size
-  socket = net.listen_udp(site, 5000) catch e { panic("there's no socket: {e}") }
-  expect Udp.send(socket, "127.0.0.1", 8090, text.pad_end(512)) is :sent
+  send(site, text.pad_end(512), port: 5000)
   wait(1ms)
   expect Datagrams.reply_from.calls.size == earlier + 1
   reply = Datagrams.reply_from.calls[earlier].args
@@ -319,7 +308,7 @@ fn site_report(reply: Str) -> SiteReport {
 
 // Unlike `ask`, this lets no time pass.
 fn query_site(site: Str) -> SiteReport {
-  socket = new_sender()
+  :ok(socket) = Udp.connect("127.0.0.1", 8090) else panic("there's no socket")
   expect Udp.write(socket, "SITE {site}".pad_end(512)) is :sent
   var reply = List<u8>()
   expect tasks.limit_waits(1s, () => Udp.receive(socket, edit reply, 512)) is :ok(_, _)
@@ -343,32 +332,32 @@ fn blank_report(site: Str, min_trains: Int) -> SiteReport {
 
 test "each site has its own figure and counts, and QUERY covers them all" {
   with_server("--min-trains 2", () => {
-    send_from(site_a, 1, 1ms, port: 4001)
-    send_from(site_a, 2, 1ms, port: 4002)
-    for id in 3..=5 { send_from(site_b, u64(id), 10ms) }
+    send_train(site_a, 1, 1ms, port: 4001)
+    send_train(site_a, 2, 1ms, port: 4002)
+    for id in 3..=5 { send_train(site_b, id, 10ms) }
     all = query()
     expect all.capacity_bps == 1_000_000 and all.accepted == 5
-    reply_about_a = `{"site":"192.0.2.1","capacity_bps":10000000,"accepted":2,"recent":2,`
+    reply_about_a = `{"site":"192.0.2.9","capacity_bps":10000000,"accepted":2,"recent":2,`
       + `"coarse":0,"min_trains":2,"open":0,"rejected":{"mismatched":0,"duplicated":0,"lost":0,`
       + `"reordered":0,"untimed":0,"outlier_gap":0,"crowded_out":0},"late":0}`
       + "\n"
-    expect ask_from(site_b, "SITE 192.0.2.1") == reply_about_a
+    expect ask_from(site_b, "SITE 192.0.2.9") == reply_about_a
     own = site_report(ask_from(site_b, "SITE"))
-    expect own.site == "192.0.2.2" and own.capacity_bps == 1_000_000 and own.accepted == 3
+    expect own.site == "192.0.2.10" and own.capacity_bps == 1_000_000 and own.accepted == 3
     log = server_log(0).join("\n")
     expect log.count("site figure") == 3
-    expect log.count(`site figure site="192.0.2.1" capacity_bps=10000000`) == 1
-    expect log.count(`site figure site="192.0.2.2" capacity_bps=1000000`) == 2
+    expect log.count(`site figure site="192.0.2.9" capacity_bps=10000000`) == 1
+    expect log.count(`site figure site="192.0.2.10" capacity_bps=1000000`) == 2
 
-    send_from(site_c, 6, 1ms, [0])
+    send_probe(site_c, 6, sequence: 0)
     expect query_site(site_c) == SiteReport { ..blank_report(site_c, min_trains: 2), open: 1 }
     wait(6s)
-    send_from(site_c, 7, 1ms)
-    send_from(site_c, 8, 1ms, [1, 0])
+    send_train(site_c, 7, 1ms)
+    send_train(site_c, 8, 1ms, [1, 0])
     c = query_site(site_c)
     expect c.capacity_bps is none and c.accepted == 1 and c.recent == 1 and c.open == 0
     expect c.rejected.get("lost") == 1 and c.rejected.get("reordered") == 1
-    expect ask_from(site_b, "SITE 192.0.2.1") == reply_about_a
+    expect ask_from(site_b, "SITE 192.0.2.9") == reply_about_a
   })
 }
 
@@ -386,14 +375,14 @@ test "a site's figure changes, and goes back to null, as its trains age out" {
     start = Clock.monotonic() + 1s
     for id, (accepted_at, gap) in [(0s, 10ms), (1s, 10ms), (6s, 1ms), (7s, 1ms)] {
       wait_until(start + accepted_at - gap)
-      send_from(site_a, u64(id), gap)
+      send_train(site_a, id, gap)
     }
 
     expect reading_at(start + 9s, site_a) == (1_000_000, 4)
     expect reading_at(start + 10s - 1ms, site_a) == (1_000_000, 4)
     expect reading_at(start + 10s, site_a) == (10_000_000, 3)
     wait_until(start + 15s)
-    send_from(site_a, 4, 1ms, [1, 0])
+    send_train(site_a, 4, 1ms, [1, 0])
     expect reading_at(start + 16s, site_a) == (none, 1)
     expect reading_at(start + 17s, site_a) == (none, 0)
     report = query_site(site_a)
@@ -405,7 +394,7 @@ test "a site's figure changes, and goes back to null, as its trains age out" {
 test "by default a train is recent for ten minutes, whatever the date does" {
   change = each(-1h, 0s, 1h)
   with_server("--min-trains 1", () => {
-    send_from(site_a, 1, 1ms)
+    send_train(site_a, 1, 1ms)
     accepted_at = Clock.monotonic()
     expect query_site(site_a).recent == 1
     move_clock(change)
@@ -416,23 +405,23 @@ test "by default a train is recent for ten minutes, whatever the date does" {
 
 test "a site keeps its place while it has a recent train, and then the oldest goes" {
   with_server("--min-trains 1 --max-sites 2 --site-age 10s", () => {
-    for id, site in [site_a, site_b, site_a] { send_from(site, u64(id), 1ms) }
+    for id, site in [site_a, site_b, site_a] { send_train(site, id, 1ms) }
     before = [query_site(site_a), query_site(site_b)]
-    send_from(site_c, 3, 1ms, [1, 0])
-    send_from(site_c, 5, 1ms)
+    send_train(site_c, 3, 1ms, [1, 0])
+    send_train(site_c, 5, 1ms)
     expect [query_site(site_a), query_site(site_b)] == before
     expect query_site(site_c) == blank_report(site_c, min_trains: 1)
     expect query().rejected.get("reordered") == 1
 
     wait(10s)
     expect query_site(site_b).accepted == 1
-    send_from(site_c, 4, 10ms)
+    send_train(site_c, 4, 10ms)
     expect query_site(site_b) == blank_report(site_b, min_trains: 1)
     expect query_site(site_a).accepted == 2
     c = query_site(site_c)
     expect c.capacity_bps == 1_000_000 and c.accepted == 1 and c.rejected.get("reordered") == 0
 
-    send_from(site_b, 1, 1ms)
+    send_train(site_b, 1, 1ms)
     expect query_site(site_b) == blank_report(site_b, min_trains: 1)
     all = query()
     expect all.accepted == 5 and all.ignored_datagrams == 2
@@ -441,16 +430,16 @@ test "a site keeps its place while it has a recent train, and then the oldest go
 
 test "a rejected train takes the place of a site that has no recent one" {
   with_server("--min-trains 1 --max-sites 2 --site-age 10s", () => {
-    send_from(site_a, 1, 1ms)
-    send_from(site_b, 2, 1ms, [1, 0])
-    send_from(site_c, 3, 1ms, [1, 0])
+    send_train(site_a, 1, 1ms)
+    send_train(site_b, 2, 1ms, [1, 0])
+    send_train(site_c, 3, 1ms, [1, 0])
     expect query_site(site_a).capacity_bps == 10_000_000
     expect query_site(site_b).rejected.get("reordered") == 0
     expect query_site(site_c).rejected.get("reordered") == 1
 
-    send_from(site_c, 4, 10ms)
+    send_train(site_c, 4, 10ms)
     wait(11s)
-    send_from(site_d, 5, 1ms, [1, 0])
+    send_train(site_d, 5, 1ms, [1, 0])
     expect query_site(site_a).accepted == 0
     c = query_site(site_c)
     expect c.accepted == 1 and c.rejected.get("reordered") == 1
@@ -460,12 +449,12 @@ test "a rejected train takes the place of a site that has no recent one" {
 
 test "a forgotten site's open train carries on, and adds it again" {
   with_server("--min-trains 1 --max-sites 1 --site-age 1s", () => {
-    send_from(site_a, 1, 1ms)
-    send_from(site_a, 2, 0s, [0])
-    send_from(site_b, 3, 1s)
+    send_train(site_a, 1, 1ms)
+    send_probe(site_a, 2, sequence: 0)
+    send_train(site_b, 3, 1s)
     expect query_site(site_a) == SiteReport { ..blank_report(site_a, min_trains: 1), open: 1 }
     wait(1s)
-    send_from(site_a, 2, 0s, [1])
+    send_probe(site_a, 2, sequence: 1)
     a = query_site(site_a)
     expect a.capacity_bps == 5000 and a.accepted == 1 and a.open == 0
   })
@@ -474,20 +463,23 @@ test "a forgotten site's open train carries on, and adds it again" {
 test "by default 1,000 sites are kept" {
   set_time_limit(120s)
   with_server(() => {
-    for n in 0..1000 { send_from(net.any_host("127.1.{n / 256}.{n % 256}"), 1, 1ms) }
+    for n in 0..1000 {
+      send_train(net.any_host("127.1.{n / 256}.{n % 256}"), 1, 1ms)
+    }
+
     expect query_site("127.1.0.0").accepted == 1
     wait(10m)
-    send_from(site_a, 1, 1ms)
+    send_train(site_a, 1, 1ms)
     expect query_site("127.1.0.0").accepted == 0 and query_site("127.1.0.1").accepted == 1
   })
 }
 
 test "an IPv4 address and its mapped form are one site" {
   with_server(listen: "[::]:8090", () => {
-    for _ in 0..2 { send_from(site_a, 1, 1ms) }
-    for text in ["SITE 192.0.2.1", "SITE ::ffff:192.0.2.1", "SITE"] {
+    for _ in 0..2 { send_train(site_a, 1, 1ms) }
+    for text in ["SITE 192.0.2.9", "SITE ::ffff:192.0.2.9", "SITE"] {
       report = site_report(ask_from(site_a, text))
-      expect report.site == "192.0.2.1" and report.accepted == 1 and report.late == 2
+      expect report.site == "192.0.2.9" and report.accepted == 1 and report.late == 2
     }
 
     expect site_report(ask("SITE 2001:DB8:0:0:0:0:0:1".pad_end(512, '\0')))
@@ -516,11 +508,6 @@ test "a site query that's short or malformed gets no reply, and is counted" {
   })
 }
 
-// These three are in another order as text than as numbers.
-const host_9: Host = "192.0.2.9"
-const host_10: Host = "192.0.2.10"
-const host_100: Host = "192.0.2.100"
-
 fn list(text: Str = "LIST", size: Size = 512) -> SiteList {
   reply = ask(text.pad_end(size))
   expect reply.size <= size
@@ -545,30 +532,30 @@ test "a new responder lists no sites, however often it's asked" {
 
 test "sites are listed in order of address, from any address, and asking changes nothing" {
   with_server("--min-trains 2", () => {
-    send_from(host_10, 1, 10ms)
-    send_from(host_10, 2, 10ms)
-    send_from(host_9, 3, 1ms)
-    before = (query(), query_site(host_9), query_site(host_10), server_log(0))
+    send_train(site_b, 1, 10ms)
+    send_train(site_b, 2, 10ms)
+    send_train(site_a, 3, 1ms)
+    before = (query(), query_site(site_a), query_site(site_b), server_log(0))
     expect ask("LIST".pad_end(512))
       == `{"kept":2,"sites":[{"site":"192.0.2.9","capacity_bps":null,"recent":1},`
         + `{"site":"192.0.2.10","capacity_bps":1000000,"recent":2}]}`
         + "\n"
 
-    a = listed(host_9, none, 1)
-    b = listed(host_10, 1_000_000, 2)
+    a = listed(site_a, none, 1)
+    b = listed(site_b, 1_000_000, 2)
     expect list("LIST 192.0.2.10") == SiteList { kept: 2, sites: [b], next: none }
     expect list("LIST ::ffff:192.0.2.10") == SiteList { kept: 2, sites: [b], next: none }
     expect list("LIST 192.0.2.1") == SiteList { kept: 2, sites: [a, b], next: none }
     expect list("LIST 192.0.2.11") == SiteList { kept: 2, sites: [], next: none }
-    expect (query(), query_site(host_9), query_site(host_10), server_log(0)) == before
+    expect (query(), query_site(site_a), query_site(site_b), server_log(0)) == before
   })
 }
 
 test "IPv4 sites are listed before IPv6 ones" {
   with_server(listen: "[::]:8090", () => {
-    send_from("2001:db8::10", 1, 1ms)
-    send_from("2001:db8::9", 2, 1ms)
-    send_from(host_9, 3, 1ms)
+    send_train("2001:db8::10", 1, 1ms)
+    send_train("2001:db8::9", 2, 1ms)
+    send_train(site_a, 3, 1ms)
     expect addresses_in(list()) == ["192.0.2.9", "2001:db8::9", "2001:db8::10"]
     expect addresses_in(list("LIST ::")) == ["2001:db8::9", "2001:db8::10"]
     expect addresses_in(list("LIST 2001:DB8:0:0:0:0:0:A")) == ["2001:db8::10"]
@@ -577,24 +564,24 @@ test "IPv4 sites are listed before IPv6 ones" {
 
 test "a site with no figure is listed, but not one that has only an open train" {
   with_server("--min-trains 1 --site-age 10s", () => {
-    send_from(host_9, 1, 1ms)
-    send_from(host_10, 2, 1ms, [1, 0])
-    send_from(host_100, 3, 1ms, [0])
-    expect list() == whole_list([listed(host_9, 10_000_000, 1), listed(host_10, none, 0)])
+    send_train(site_a, 1, 1ms)
+    send_train(site_b, 2, 1ms, [1, 0])
+    send_probe(site_c, 3, sequence: 0)
+    expect list() == whole_list([listed(site_a, 10_000_000, 1), listed(site_b, none, 0)])
     wait(11s)
     expect list()
-      == whole_list([listed(host_9, none, 0), listed(host_10, none, 0), listed(host_100, none, 0)])
+      == whole_list([listed(site_a, none, 0), listed(site_b, none, 0), listed(site_c, none, 0)])
   })
 }
 
 test "a forgotten site isn't listed, and being listed doesn't save it" {
   with_server("--min-trains 1 --max-sites 2 --site-age 10s", () => {
-    send_from(host_10, 1, 1ms)
+    send_train(site_b, 1, 1ms)
     wait(10s)
-    send_from(host_9, 2, 1ms)
+    send_train(site_a, 2, 1ms)
     expect addresses_in(list("LIST 192.0.2.10")) == ["192.0.2.10"]
-    send_from(host_100, 3, 10ms)
-    expect list() == whole_list([listed(host_9, 10_000_000, 1), listed(host_100, 1_000_000, 1)])
+    send_train(site_c, 3, 10ms)
+    expect list() == whole_list([listed(site_a, 10_000_000, 1), listed(site_c, 1_000_000, 1)])
   })
 }
 
@@ -606,16 +593,16 @@ fn left_out_lines() -> List<Text> {
 test "one site too many is left out, and the others get their figures" {
   with_server("--min-trains 2 --max-sites 2", () => {
     for round in 0..3 {
-      for site in [host_9, host_10, host_100] { send_from(site, u64(round), 1ms) }
+      for site in [site_a, site_b, site_c] { send_train(site, round, 1ms) }
     }
 
-    for site in [host_9, host_10] {
+    for site in [site_a, site_b] {
       report = query_site(site)
       expect report.capacity_bps == 10_000_000 and report.accepted == 3 and report.recent == 3
     }
 
-    expect query_site(host_100) == blank_report(host_100, min_trains: 2)
-    expect list() == whole_list([listed(host_9, 10_000_000, 3), listed(host_10, 10_000_000, 3)])
+    expect query_site(site_c) == blank_report(site_c, min_trains: 2)
+    expect list() == whole_list([listed(site_a, 10_000_000, 3), listed(site_b, 10_000_000, 3)])
     expect query().accepted == 9
     expect left_out_lines() == List<Text>.filled(3, `site="192.0.2.100"`)
   })
@@ -624,12 +611,12 @@ test "one site too many is left out, and the others get their figures" {
 test "1,000 strangers don't erase a site's figure" {
   set_time_limit(120s)
   with_server(() => {
-    for id in 0..5 { send_from(host_9, u64(id), 1ms) }
+    for id in 0..5 { send_train(site_a, id, 1ms) }
     for n in 0..1000 {
-      send_from(net.any_host("127.1.{n / 256}.{n % 256}"), 1, 1ms, size: 16)
+      send_train(net.any_host("127.1.{n / 256}.{n % 256}"), 1, 1ms, size: 16)
     }
 
-    report = query_site(host_9)
+    report = query_site(site_a)
     expect report.capacity_bps == 10_000_000 and report.recent == 5
     expect list().kept == 1000
     expect left_out_lines() == [`site="127.1.3.231"`]
@@ -639,18 +626,18 @@ test "1,000 strangers don't erase a site's figure" {
 test "a site is left out, whatever its verdict, until the first in line has aged out" {
   with_server("--min-trains 1 --max-sites 2 --site-age 10s", () => {
     start = Clock.monotonic()
-    send_from(host_9, 1, 1ms)
+    send_train(site_a, 1, 1ms)
     wait_until(start + 5s)
-    send_from(host_10, 2, 1ms)
+    send_train(site_b, 2, 1ms)
     wait_until(start + 8s)
-    send_from(host_100, 3, 1ms)
-    send_from(host_100, 4, 1ms, [1, 0])
+    send_train(site_c, 3, 1ms)
+    send_train(site_c, 4, 1ms, [1, 0])
     wait_until(start + 11s)
     expect left_out_lines() == List<Text>.filled(2, `site="192.0.2.100"`)
 
-    send_from(host_100, 5, 10ms)
-    expect list() == whole_list([listed(host_10, 10_000_000, 1), listed(host_100, 1_000_000, 1)])
-    c = query_site(host_100)
+    send_train(site_c, 5, 10ms)
+    expect list() == whole_list([listed(site_b, 10_000_000, 1), listed(site_c, 1_000_000, 1)])
+    c = query_site(site_c)
     expect c.accepted == 1 and c.rejected.get("reordered") == 0
     expect left_out_lines().size == 2
   })
@@ -672,7 +659,7 @@ test "following `next` finds each site once, and no reply is larger than its que
   (size, replies) = each((512, 5), (1200, 2), (4000, 1))
   with_server("--min-trains 1", () => {
     addresses = List.filled_by(40, at => "192.0.2.{5 * at}")
-    for address in reverse addresses { send_from(net.any_host(address), 1, 1ms) }
+    for address in reverse addresses { send_train(net.any_host(address), 1, 1ms) }
     var pages: List<SiteList> = [list("LIST", size)]
     while pages.last()?.next is some(next) { pages.push(list("LIST {next}", size)) }
     expect pages.size == replies and pages.all(page => page.kept == 40)
@@ -681,77 +668,62 @@ test "following `next` finds each site once, and no reply is larger than its que
   })
 }
 
-// Sends trains 1 to 7 from host_9, each of eight 1,250-byte probes.
-fn send_seven_trains(gap: Duration) {
-  socket = net.listen_udp(host_9, 4000) catch e { panic("there's no socket: {e}") }
-  for id in 1..=7 {
-    for sequence in 0..8 {
-      _ = tasks.sleep(gap)
-      probe = probe_datagram(u64(id), u16(sequence), 8, 1250)
-      expect Udp.send(socket, "127.0.0.1", 8090, probe) is :sent
-    }
-  }
-}
-
 test "a site's reply counts its late probes, and no other datagram that's ignored" {
   with_server(() => {
-    send_seven_trains(2ms)
-    send_seven_trains(20ms)
-    expect ask_from(host_9, "SITE")
+    for gap in [2ms, 20ms] {
+      for id in 1..=7 { send_train(site_a, id, gap, count: 8) }
+    }
+
+    expect ask_from(site_a, "SITE")
       == `{"site":"192.0.2.9","capacity_bps":5000000,"accepted":7,"recent":7,"coarse":0,`
         + `"min_trains":5,"open":0,"rejected":{"mismatched":0,"duplicated":0,"lost":0,`
         + `"reordered":0,"untimed":0,"outlier_gap":0,"crowded_out":0},"late":56}`
         + "\n"
 
-    expect Udp.send(net.listen_udp(host_9, 4000), "127.0.0.1", 8090, "hello") is :sent
-    send_from(host_10, 8, 1ms)
-    send_from(host_10, 8, 0s, [1])
-    expect query_site(host_9).late == 56 and query_site(host_10).late == 1
+    send(site_a, "hello")
+    send_train(site_b, 8, 1ms)
+    send_probe(site_b, 8, sequence: 1)
+    expect query_site(site_a).late == 56 and query_site(site_b).late == 1
     expect query().ignored_datagrams == 58
   })
 }
 
 test "a late probe doesn't bring back a forgotten site, and isn't counted once it's back" {
   with_server("--min-trains 1 --max-sites 2 --site-age 10s", () => {
-    send_from(host_9, 1, 1ms)
-    send_from(host_10, 2, 1ms, [1, 0])
-    send_from(host_100, 3, 10ms)
+    send_train(site_a, 1, 1ms)
+    send_train(site_b, 2, 1ms, [1, 0])
+    send_train(site_c, 3, 10ms)
     expect addresses_in(list()) == ["192.0.2.9", "192.0.2.100"] and left_out_lines().is_empty()
 
-    send_from(host_10, 2, 0s, [0])
+    send_probe(site_b, 2, sequence: 0)
     expect addresses_in(list()) == ["192.0.2.9", "192.0.2.100"] and left_out_lines().is_empty()
-    expect query_site(host_10).late == 0 and query().ignored_datagrams == 1
+    expect query_site(site_b).late == 0 and query().ignored_datagrams == 1
 
     wait(10s)
-    send_from(host_10, 4, 1ms)
-    report = query_site(host_10)
+    send_train(site_b, 4, 1ms)
+    report = query_site(site_b)
     expect report.accepted == 1 and report.late == 0
   })
-}
-
-// Sends a pair that measures 10 Mbit/s, whether or not the responder is there yet.
-fn offer_pair(socket: net.Socket, id: Int) {
-  for sequence in [u16(0), 1] {
-    _ = Udp.send(socket, "127.0.0.1", 8090, probe_datagram(u64(id), sequence, 2, 1250))
-    _ = tasks.sleep(1ms)
-  }
 }
 
 // A real kernel's timestamps can be wrong in that time, though a scene's never are.
 test "no train from a start's first half second counts, and the first after `listening on` does" {
   (pause, pairs) = each((0ms, 0), (1ms, 1), (250ms, 10), (495ms, 1), (0ms, 1), (0ms, 248))
   scenarios.run(main, autostart: false, () => {
-    socket = net.listen_udp(host_9, 4000)
     start = Clock.monotonic()
     responder = start_command("--listen 127.0.0.1:8090 --min-trains 1")
     wait(pause)
-    for id in 0..pairs { offer_pair(socket, id) }
+    for id in 0..pairs {
+      send_train(site_a, id, 1ms)
+      wait(1ms)
+    }
+
     while not responder.stdout().contains("listening on") {
       expect Clock.monotonic() - start < 1s
       wait(1ms)
     }
 
-    offer_pair(socket, pairs)
+    send_train(site_a, pairs, 1ms)
     wait(6s)
     report = query()
     expect report.accepted == 1 and report.capacity_bps == 10_000_000
@@ -792,13 +764,13 @@ test "a second responder can't have the port" {
 
 test "a late probe counts for a site that was forgotten and added again since its train" {
   with_server("--min-trains 1 --max-sites 1 --site-age 1s", () => {
-    send_from(host_9, 1, 1ms)
+    send_train(site_a, 1, 1ms)
     wait(2s)
-    send_from(host_10, 2, 1ms)
+    send_train(site_b, 2, 1ms)
     wait(2s)
-    send_from(host_9, 3, 10ms)
-    send_from(host_9, 1, 0s, [1])
-    a = query_site(host_9)
+    send_train(site_a, 3, 10ms)
+    send_probe(site_a, 1, sequence: 1)
+    a = query_site(site_a)
     expect a.capacity_bps == 1_000_000 and a.accepted == 1 and a.recent == 1 and a.late == 1
     all = query()
     expect all.accepted == 3 and all.ignored_datagrams == 1
@@ -808,16 +780,16 @@ test "a late probe counts for a site that was forgotten and added again since it
 test "a train that's crowded out counts for its own site, and not for the one that crowded it" {
   set_time_limit(120s)
   with_server("--train-timeout 1m", () => {
-    send_from(host_9, 0, 0s, [0])
+    send_probe(site_a, 0, sequence: 0)
     for id in 1..=4096 {
       wait(1ms)
-      send_from(host_10, u64(id), 0s, [0])
+      send_probe(site_b, id, sequence: 0)
     }
 
-    var expected = blank_report(host_9, min_trains: 5)
+    var expected = blank_report(site_a, min_trains: 5)
     expected.rejected["crowded_out"] = 1
-    expect query_site(host_9) == expected
-    expect query_site(host_10) == SiteReport { ..blank_report(host_10, min_trains: 5), open: 4096 }
+    expect query_site(site_a) == expected
+    expect query_site(site_b) == SiteReport { ..blank_report(site_b, min_trains: 5), open: 4096 }
     expect ask("LIST".pad_end(512))
       == `{"kept":1,"sites":[{"site":"192.0.2.9","capacity_bps":null,"recent":0}]}` + "\n"
   })
@@ -825,13 +797,13 @@ test "a train that's crowded out counts for its own site, and not for the one th
 
 test "a site isn't left out until its train is judged, and then its late probes don't count" {
   with_server("--min-trains 1 --max-sites 1", () => {
-    send_from(host_9, 1, 1ms)
-    send_from(host_10, 2, 0s, [0])
-    expect query_site(host_10).open == 1 and left_out_lines().is_empty()
+    send_train(site_a, 1, 1ms)
+    send_probe(site_b, 2, sequence: 0)
+    expect query_site(site_b).open == 1 and left_out_lines().is_empty()
 
     wait(1ms)
-    send_from(host_10, 2, 0s, [1, 1])
-    expect query_site(host_10) == blank_report(host_10, min_trains: 1)
+    send_train(site_b, 2, 0s, [1, 1])
+    expect query_site(site_b) == blank_report(site_b, min_trains: 1)
     all = query()
     expect all.accepted == 2 and all.ignored_datagrams == 1
     expect left_out_lines() == [`site="192.0.2.10"`]
@@ -841,35 +813,29 @@ test "a site isn't left out until its train is judged, and then its late probes 
 test "a list doesn't show a site's rejections" {
   with_server("--min-trains 1", () => {
     reply = `{"kept":1,"sites":[{"site":"192.0.2.9","capacity_bps":10000000,"recent":1}]}` + "\n"
-    send_from(host_9, 1, 1ms)
+    send_train(site_a, 1, 1ms)
     expect ask("LIST".pad_end(512)) == reply
-    for id in 2..=4 { send_from(host_9, u64(id), 1ms, [1, 0]) }
+    for id in 2..=4 { send_train(site_a, id, 1ms, [1, 0]) }
     expect ask("LIST".pad_end(512)) == reply
-    expect site_report(ask_from(host_9, "SITE")).rejected.get("reordered") == 3
+    expect site_report(ask_from(site_a, "SITE")).rejected.get("reordered") == 3
   })
 }
 
 test "all that comes before `listening on` is dropped, so a train that's under way then is lost" {
   scenarios.run(main, autostart: false, () => {
-    socket = net.listen_udp(host_9, 4000)
     responder = start_command("--listen 127.0.0.1:8090")
     wait(250ms)
-    for datagram in [
-      probe_datagram(1, 0, 2, 1250),
-      concat(["QUERY".pad_end(512)]),
-      concat(["hello"]),
-    ] {
-      expect Udp.send(socket, "127.0.0.1", 8090, datagram) is :sent
-    }
-
+    send_probe(site_a, 1, sequence: 0)
+    send(site_a, "QUERY".pad_end(512))
+    send(site_a, "hello")
     expect becomes_true(1s, () => responder.stdout().contains("listening on"))
-    expect Udp.send(socket, "127.0.0.1", 8090, probe_datagram(1, 1, 2, 1250)) is :sent
+    send_probe(site_a, 1, sequence: 1)
     wait(6s)
     expect Datagrams.reply_from never called
     report = query()
     expect report.accepted == 0 and report.rejected.get("lost") == 1
     expect report.ignored_datagrams == 0
-    expect query_site(host_9).rejected.get("lost") == 1
+    expect query_site(site_a).rejected.get("lost") == 1
   })
 }
 
