@@ -2,7 +2,6 @@ import concurrency_check { Call, Timing }
 import system { FakeLog }
 import ./helpers { key, probe, site }
 import ./site_list { ListedSite }
-import ./train { Arrival }
 import ./wire
 
 with Inbox = mailbox.new(), Log = FakeLog.new()
@@ -25,18 +24,26 @@ fn with_estimator<R>(
   tasks.cancel_when(f, () => run(settings))
 }
 
-fn submit_train(id: Int, sequences: [u16], gap_ns: Int = 12_000) {
+// Submits evenly spaced probes from a train of `count`, which by default is a whole pair.
+fn submit_train(
+  id: Int,
+  sequences: [u16] = [0, 1],
+  count: u16 = 2,
+  gap: Duration = 12us,
+  size: u16 = 1500,
+  from: Str = "192.0.2.1:4000",
+) {
   for sequence in sequences {
-    submit(probe(key(id), sequence, 3, gap_ns)) catch _ { panic("it stopped") }
+    submit(probe(key(id, from), sequence, count, gap, size)) catch _ { panic("it stopped") }
   }
 }
 
 test "each verdict and each published estimate is logged, even a loss that nothing follows" {
   with_estimator(() => {
-    submit_train(1, [0, 1, 2])
-    submit_train(2, [0, 2, 1])
-    submit_train(3, [0, 1, 2], gap_ns: 24_000)
-    submit_train(4, [0, 2])
+    submit_train(1, [0, 1, 2], count: 3)
+    submit_train(2, [0, 2, 1], count: 3)
+    submit_train(3, [0, 1, 2], count: 3, gap: 24us)
+    submit_train(4, [0, 2], count: 3)
     _ = tasks.sleep(6s)
   })
 
@@ -52,13 +59,13 @@ test "each verdict and each published estimate is logged, even a loss that nothi
 
 test "a site's logged figure is of its own trains, whatever their port or their address's form" {
   with_estimator(() => {
-    for (from, gap_ns) in [
-      ("192.0.2.1:4000", 12_000),
-      ("[2001:db8::1]:4000", 48_000),
-      ("[::ffff:192.0.2.1]:4001", 24_000),
-      ("[2001:db8::1]:4001", 48_000),
+    for (from, gap) in [
+      ("192.0.2.1:4000", 12us),
+      ("[2001:db8::1]:4000", 48us),
+      ("[::ffff:192.0.2.1]:4001", 24us),
+      ("[2001:db8::1]:4001", 48us),
     ] {
-      for sequence in [u16(0), 1] { submit(probe(key(1, from), sequence, 2, gap_ns)) }
+      submit_train(1, gap: gap, from: from)
     }
   })
 
@@ -70,10 +77,10 @@ test "a site's logged figure is of its own trains, whatever their port or their 
 
 test "each train whose site is left out says so after its other lines, whatever its verdict" {
   with_estimator(min_trains: 1, max_sites: 1, () => {
-    submit_pair("192.0.2.2", 1, gap_us: 1000)
-    submit_train(2, [0, 1, 2])
-    submit_train(3, [0, 2, 1])
-    submit_train(4, [0, 2])
+    submit_train(1, gap: 1ms, size: 1250, from: "192.0.2.2:4000")
+    submit_train(2, [0, 1, 2], count: 3)
+    submit_train(3, [0, 2, 1], count: 3)
+    submit_train(4, [0, 2], count: 3)
     _ = tasks.sleep(6s)
   })
 
@@ -91,9 +98,9 @@ test "each train whose site is left out says so after its other lines, whatever 
 
 test "a straggler isn't a second train" {
   report = with_estimator(() => {
-    submit_train(1, [0, 1])
+    submit_train(1, [0, 1], count: 3)
     _ = tasks.sleep(6s)
-    submit_train(1, [2])
+    submit_train(1, [2], count: 3)
     _ = tasks.sleep(6s)
     query()
   })
@@ -105,10 +112,10 @@ test "a straggler isn't a second train" {
 test "a last probe that races with the timeout and a query leaves its train counted once" {
   pause = each(5s - 1us, 5s, 5s + 1us)
   simulate(only: [], () => with_estimator(() => {
-    submit_train(1, [0, 1])
+    submit_train(1, [0, 1], count: 3)
     reports = tasks.map_index(3, caller => {
       _ = tasks.sleep(pause)
-      if caller == 0 { submit_train(1, [2]) }
+      if caller == 0 { submit_train(1, [2], count: 3) }
       query()
     })
 
@@ -129,27 +136,19 @@ test "a call fails once the estimator has stopped" {
   expect query() fails _
 }
 
-// Submits a whole train of evenly spaced probes, and returns the report that follows it. A scene's
-// clock moves in whole milliseconds, so main.tests can't send a coarse train.
-fn report_after(id: Int, size: u16, gap_us: Int, sequences: [u16] = [0, 1]) -> Report {
-  for place, sequence in sequences {
-    arrival = Arrival { sequence, count: u16(sequences.size), size, time: 1000 * gap_us * place }
-    submit(Probe { train: key(id), arrival })
-  }
-
-  query()
-}
-
+// A scene's clock moves in whole milliseconds, so it can't send a coarse train, and these tests do.
 test "a coarse train counts toward the figure, with a warning that a rejected one doesn't move" {
   with_estimator(min_trains: 1, () => {
     expect query().coarse == 0
-    expect wire.encode_report(report_after(1, size: 1500, gap_us: 2))
+    submit_train(1, gap: 2us)
+    expect wire.encode_report(query())
       .starts_with(`{"capacity_bps":6000000000,"accepted":1,"coarse":1,"min_trains":1,`)
     expect Log.lines[0]
       == `info: train accepted sender="192.0.2.1:4000" train=1 estimate_bps=6000000000 `
         + `spread_ns=2000`
 
-    report = report_after(2, size: 1500, gap_us: 10, sequences: [0, 2, 1])
+    submit_train(2, [0, 2, 1], count: 3, gap: 10us)
+    report = query()
     expect report.rejected.get("reordered") == 1
     expect report.capacity_bps == 6_000_000_000 and report.coarse == 1
   })
@@ -157,18 +156,21 @@ test "a coarse train counts toward the figure, with a warning that a rejected on
 
 test "a spread of 99 microseconds is coarse, and one of 100 isn't, however short its gaps" {
   with_estimator(min_trains: 1, () => {
-    first = report_after(1, size: 1250, gap_us: 99)
+    submit_train(1, gap: 99us, size: 1250)
+    first = query()
     expect first.capacity_bps == 101_010_101 and first.coarse == 1
-    second = report_after(2, size: 1250, gap_us: 10, sequences: List.filled_by(11, at => u16(at)))
+    submit_train(2, List.filled_by(11, at => u16(at)), count: 11, gap: 10us, size: 1250)
+    second = query()
     expect second.capacity_bps == 101_010_101 and second.accepted == 2 and second.coarse == 1
   })
 }
 
 // Submits a pair of each size and spread, and returns the figure and `coarse` after each.
-fn readings_after(pairs: [(u16, Int)]) -> List<(BitsPerSecond?, Int)> {
+fn readings_after(pairs: [(u16, Duration)]) -> List<(BitsPerSecond?, Int)> {
   var readings = List<(BitsPerSecond?, Int)>()
-  for id, (size, gap_us) in pairs {
-    report = report_after(id, size, gap_us)
+  for id, (size, gap) in pairs {
+    submit_train(id, gap: gap, size: size)
+    report = query()
     readings.push((report.capacity_bps, report.coarse))
   }
 
@@ -177,29 +179,25 @@ fn readings_after(pairs: [(u16, Int)]) -> List<(BitsPerSecond?, Int)> {
 
 test "a coarse train is reported before there's a figure, and until it leaves the window" {
   with_estimator(min_trains: 2, window: 2, () => {
-    expect readings_after([(1250, 50), (1250, 200), (1250, 400)])
+    expect readings_after([(1250, 50us), (1250, 200us), (1250, 400us)])
       == [(none, 1), (50_000_000, 1), (25_000_000, 0)]
   })
 }
 
 test "a coarse train isn't mistaken for another with the same estimate" {
   with_estimator(min_trains: 1, window: 2, () => {
-    expect readings_after([(1250, 100), (625, 50), (1250, 100), (1250, 100)])
+    expect readings_after([(1250, 100us), (625, 50us), (1250, 100us), (1250, 100us)])
       == [(100_000_000, 0), (100_000_000, 1), (100_000_000, 1), (100_000_000, 0)]
   })
 }
 
-fn submit_pair(from: Str, id: Int, gap_us: Int) {
-  for sequence in [u16(0), 1] {
-    arrival = Arrival { sequence, count: 2, size: 1250, time: 1000 * gap_us * sequence }
-    submit(Probe { train: key(id, "{from}:4000"), arrival })
-  }
-}
-
 test "a site's coarse train stays in its own window, until it ages out" {
   with_estimator(min_trains: 1, window: 2, () => {
-    submit_pair("192.0.2.1", 1, gap_us: 50)
-    for id in 2..=4 { submit_pair("192.0.2.2", id, gap_us: 10_000) }
+    submit_train(1, gap: 50us, size: 1250)
+    for id in 2..=4 {
+      submit_train(id, gap: 10ms, size: 1250, from: "192.0.2.2:4000")
+    }
+
     a = query_site(site("192.0.2.1"))
     expect a.capacity_bps == 200_000_000 and a.recent == 1 and a.coarse == 1
     b = query_site(site("192.0.2.2"))
@@ -328,7 +326,7 @@ fn take_step(step: Step) -> Answer {
     match step {
       :arrive(id, is_last) => {
         train = key(id, "{sender_of(id)}:4000")
-        submit(probe(train, u16(Int(is_last)), 2, gap_ns: 12_000 * (id + 1)))
+        submit(probe(train, u16(Int(is_last)), 2, gap: 12us * (id + 1)))
         Answer.done
       }
       :ask => Answer.report(query())

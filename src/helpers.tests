@@ -10,9 +10,15 @@ pub fn key(id: Int, from: Str = "192.0.2.1:4000") -> TrainKey {
 
 pub fn site(address: Str) -> SiteAddress { addr.parse(address) else panic("that's an address") }
 
-// A 1,500-byte probe. The default gap makes a train of them measure 1 Gbit/s.
-pub fn probe(train: TrainKey, sequence: u16, count: ProbeCount, gap_ns: Int = 12_000) -> Probe {
-  Probe { train, arrival: Arrival { sequence, count, size: 1500, time: gap_ns * sequence } }
+// At the default gap and size, a train of these measures 1 Gbit/s.
+pub fn probe(
+  train: TrainKey,
+  sequence: u16,
+  count: ProbeCount,
+  gap: Duration = 12us,
+  size: u16 = 1500,
+) -> Probe {
+  Probe { train, arrival: Arrival { sequence, count, size, time: 1000 * gap.micros() * sequence } }
 }
 
 pub fn accepted(estimate: BitsPerSecond, spread_ns: Int = 1_000_000) -> Verdict {
