@@ -6,6 +6,7 @@ import json { Json }
 import net
 import settings
 import tasks
+import unix
 
 data Report is Json {
   capacity_bps: Int?,
@@ -22,6 +23,42 @@ fn Report.rejected_for(self, reason: Str) -> Int {
 data SiteReport is Json { capacity_bps: Int?, accepted: Int, recent: Int }
 data ListedSite { site: Text, capacity_bps: Int?, recent: Int }
 data SiteList is Json { kept: Int, sites: List<ListedSite>, next: Text? }
+
+fn start(port: net.Port, log: exec.Stdio) -> (exec.Child, net.Socket) {
+  program = Env.get("PROGRAM") else panic("PROGRAM isn't set")
+
+  // The multiple and the timeout are so large that a busy machine can't get a train rejected.
+  command = exec.any_program(program, [
+    "--listen=127.0.0.1:{port}",
+    "--min-trains=1",
+    "--window=100000",
+    "--gap-multiple=100000000",
+    "--train-timeout=1h",
+    "--site-age=1h",
+    "--max-sites=100000",
+  ])
+  :started(server) = exec.start(command, exec.Start { output: :pipe, error: log })
+    else panic("the server didn't start")
+  output = Exec.stream(server, :output)?.next() else panic("the server didn't start")
+  number = output.trim().cut_last(':').1?.to_int() else panic("the server didn't say its port")
+  listening = net.Port.of(number) else panic("{number} isn't a port")
+  :ok(socket) = Udp.connect("127.0.0.1", listening) else panic("there's no socket")
+  (server, socket)
+}
+
+fn pause(server: exec.Child) {
+  if Exec.signal(server, :stop, false) is not :done { panic("the server didn't pause") }
+}
+
+fn resume(server: exec.Child) {
+  if Exec.signal(server, :cont, false) is not :done { panic("the server didn't resume") }
+}
+
+fn stop(server: exec.Child, signal: unix.SignalKind = :term, patience: Duration = 10s) {
+  if exec.stop(server, signal, patience) is not :exited(0) {
+    panic("{signal} didn't stop the server cleanly")
+  }
+}
 
 // The reply also shows that all earlier probes have been read, so a sender that asks often enough
 // never overflows the responder's socket.
@@ -63,7 +100,7 @@ fn send_probe(socket: net.Socket, id: Int, sequence: Int, count: u16, size: Size
 // The responder is paused, so it reads both probes at once and only the kernel saw their spread. On
 // loopback a probe arrives during its send, which puts exact bounds on the figure.
 fn check_kernel_timestamps(server: exec.Child, socket: net.Socket) {
-  if Exec.signal(server, :stop, false) is not :done { panic("the server didn't pause") }
+  pause(server)
   before_first = Clock.now()
   send_probe(socket, 0, 0, count: 2, size: 1500)
   after_first = Clock.now()
@@ -71,7 +108,7 @@ fn check_kernel_timestamps(server: exec.Child, socket: net.Socket) {
   before_last = Clock.now()
   send_probe(socket, 0, 1, count: 2, size: 1500)
   after_last = Clock.now()
-  if Exec.signal(server, :cont, false) is not :done { panic("the server didn't resume") }
+  resume(server)
 
   lowest = 12_000_000_000 / (after_last - before_first).micros()
   highest = 12_000_000_000 / (before_last - after_first).micros()
@@ -190,7 +227,7 @@ fn check_coarse_trains(port: net.Port) {
   }
 
   report = query(socket)
-  if exec.stop(server, :term, 10s) is not :exited(0) { panic("the server didn't stop cleanly") }
+  stop(server)
   log = io.read_text("coarse.log")
   spreads = log.lines().filter_map(line => line.cut_text("spread_ns=").1?.to_int())
   coarse = spreads.count(spread => spread < 100_000)
@@ -202,13 +239,13 @@ fn check_coarse_trains(port: net.Port) {
 // Returns how many 1,500-byte probes the socket of a paused responder holds.
 fn probes_held(port: net.Port) -> Int {
   (server, socket) = start(port, log: :discard)
-  if Exec.signal(server, :stop, false) is not :done { panic("the server didn't pause") }
+  pause(server)
   _ = tasks.sleep(200ms)
   for id in 0..4000 { send_probe(socket, id, 0, count: 2, size: 1500) }
-  if Exec.signal(server, :cont, false) is not :done { panic("the server didn't resume") }
+  resume(server)
   _ = tasks.sleep(1s)  // A query would be lost while the socket is still full.
   held = query(socket).open
-  if exec.stop(server, :term, 10s) is not :exited(0) { panic("the server didn't stop cleanly") }
+  stop(server)
   held
 }
 
@@ -220,28 +257,6 @@ fn check_buffer_on_any_port(port: net.Port) {
   }
 }
 
-fn start(port: net.Port, log: exec.Stdio) -> (exec.Child, net.Socket) {
-  program = Env.get("PROGRAM") else panic("PROGRAM isn't set")
-
-  // The multiple and the timeout are so large that a busy machine can't get a train rejected.
-  command = exec.any_program(program, [
-    "--listen=127.0.0.1:{port}",
-    "--min-trains=1",
-    "--window=100000",
-    "--gap-multiple=100000000",
-    "--train-timeout=1h",
-    "--site-age=1h",
-    "--max-sites=100000",
-  ])
-  :started(server) = exec.start(command, exec.Start { output: :pipe, error: log })
-    else panic("the server didn't start")
-  output = Exec.stream(server, :output)?.next() else panic("the server didn't start")
-  number = output.trim().cut_last(':').1?.to_int() else panic("the server didn't say its port")
-  listening = net.Port.of(number) else panic("{number} isn't a port")
-  :ok(socket) = Udp.connect("127.0.0.1", listening) else panic("there's no socket")
-  (server, socket)
-}
-
 fn main() {
   port = settings.port("PORT") else panic("PORT isn't set")
   (server, socket) = start(port, log: :discard)
@@ -251,14 +266,12 @@ fn main() {
   check_largest_window(socket)
   check_most_sites(socket, port)
   for query_size in [512, 65_507] { check_longest_list(socket, query_size) }
-  if exec.stop(server, :term, 10s) is not :exited(0) { panic("the server didn't stop cleanly") }
+  stop(server)
 
   check_coarse_trains(port)
   check_buffer_on_any_port(port)
 
   (unread_server, unread_socket) = start(port, log: :pipe)
   check_unread_log(unread_socket)
-  if exec.stop(unread_server, :int, 30s) is not :exited(0) {
-    panic("SIGINT didn't stop it cleanly")
-  }
+  stop(unread_server, :int, patience: 30s)
 }
