@@ -171,15 +171,21 @@ fn State.expire(edit self, now: MonotonicTime) {
   }
 
   // Each train that's timed out is counted for its site, once the sites have been aged.
-  claim after Trains.expire_one(_, _) returned some(ended) { record(judgment: ended) called }
-  claim before record(_, sites, judgment) {
+  claim after Trains.expire_one(_, _) returned some(ended) {
+    count_judgment(judgment: ended) called
+  }
+
+  claim before count_judgment(_, sites, judgment) {
     sites.now == now and last Trains.expire_one returned some(ended) and judgment == ended
   }
 
-  claim never uses Sites.record except [record]
+  claim never uses Sites.record except [count_judgment]
 
   @sites.advance(now)
-  while @trains.expire_one(now) is some(judgment) { record(edit @results, edit @sites, judgment) }
+  while @trains.expire_one(now) is some(judgment) {
+    has_place = count_judgment(edit @results, edit @sites, judgment)
+    @log_judgment(judgment, has_place)
+  }
 }
 
 fn State.handle(edit self, request: Request, now: MonotonicTime) -> Answer {
@@ -227,19 +233,19 @@ fn State.handle(edit self, request: Request, now: MonotonicTime) -> Answer {
   }
 
   // The sites are told of each train that ends and each probe that's late, and of nothing else.
-  claim after Trains.add(_, _, _) returned :ended(ended) { record(judgment: ended) called }
-  claim record.calls.size <= 1
-  claim before record(_, _, judgment) {
+  claim after Trains.add(_, _, _) returned :ended(ended) { count_judgment(judgment: ended) called }
+  claim count_judgment.calls.size <= 1
+  claim before count_judgment(_, _, judgment) {
     last Trains.add returned :ended(ended) and judgment == ended
   }
 
   claim if request is :probe(probe) and Trains.add returned :late {
     @sites.have_counted_late(probe.train.sender.address.unmapped(), old @sites)
   } else {
-    record called or identical(@sites, old @sites)
+    count_judgment called or identical(@sites, old @sites)
   }
 
-  claim never uses Sites.record except [record]
+  claim never uses Sites.record except [count_judgment]
 
   match request {
     :query => return :report(@report())
@@ -252,22 +258,31 @@ fn State.handle(edit self, request: Request, now: MonotonicTime) -> Answer {
         @ignored_datagrams += 1
         @sites.count_late(probe.train.site())
       }
-      :ended(judgment) => record(edit @results, edit @sites, judgment)
+      :ended(judgment) => {
+        has_place = count_judgment(edit @results, edit @sites, judgment)
+        @log_judgment(judgment, has_place)
+      }
     }
   }
 
   :done
 }
 
-fn record(edit results: Results, edit sites: Sites, judgment: Judgment) {
+// Counts a train for all senders, and for its own site. Returns false if that site is left out. It
+// isn't a method of State, whose claim is false from when a train ends until it's counted.
+fn count_judgment(edit results: Results, edit sites: Sites, judgment: Judgment) -> Bool {
   claim Sites.record.calls.size == 1
   claim before Sites.record(_, address, verdict) {
     address == judgment.train.sender.address.unmapped() and verdict == judgment.verdict
   }
 
-  site = judgment.train.site()
   results.record(judgment.verdict)
-  has_place = sites.record(site, judgment.verdict)
+  sites.record(judgment.train.site(), judgment.verdict)
+}
+
+// Logs a train that has just been counted, and the figures that follow from it.
+fn State.log_judgment(self, judgment: Judgment, has_place: Bool) {
+  site = judgment.train.site()
   sender = judgment.train.sender
   id = judgment.train.id
   match judgment.verdict {
@@ -283,14 +298,14 @@ fn record(edit results: Results, edit sites: Sites, judgment: Judgment) {
         ("estimate_bps", "{measurement.estimate}"),
         ("spread_ns", "{measurement.spread_ns}"),
       ])
-      if results.figure() is some(figure) {
+      if @results.figure() is some(figure) {
         logging.info("estimate published", [
           ("capacity_bps", "{figure}"),
-          ("accepted", "{results.accepted}"),
+          ("accepted", "{@results.accepted}"),
         ])
       }
 
-      if sites.figure(site) is some(figure) {
+      if @sites.figure(site) is some(figure) {
         logging.info("site figure", [("site", "{site}"), ("capacity_bps", "{figure}")])
       }
     }
