@@ -197,39 +197,56 @@ fn State.handle(edit self, request: Request, now: MonotonicTime) -> Answer {
       identical(self, old self) and result == :site_list(SiteList.new(@sites, start, limit))
     :unreadable =>
       identical(self, State { ..old self, ignored_datagrams: old @ignored_datagrams + 1 })
-    :probe(_) => true
-  }
-
-  // Nothing moves the figure but the last probe of a train that's accepted.
-  claim @results.has_same_estimates(old @results)
-    or request is :probe(probe)
-      and train.judge(
-        (old @trains).arrivals_of(probe.train) + [probe.arrival],
-        @trains.gap_multiple,
-      ) is :accepted(_)
-
-  // Nothing moves a site's figure but the last probe of its own train, when that's accepted.
-  claim every site: SiteAddress {
-    @sites.trains_of(site) == (old @sites).trains_of(site)
-      or request is :probe(probe)
-        and site == probe.train.sender.address.unmapped()
-        and train.judge(
-          (old @trains).arrivals_of(probe.train) + [probe.arrival],
-          @trains.gap_multiple,
-        ) is :accepted(_)
-  }
-
-  claim if request is :probe(probe) {
-    Trains.add.calls.size == 1
-      and every Trains.add(_, added, time) returned outcome {
-        added == probe
-          and time == now
-          and match outcome {
-            :ended(judgment) => @results.has_recorded(judgment.verdict, old @results)
-            :waiting | :late => identical(@results, old @results)
-          }
-          and @ignored_datagrams == old @ignored_datagrams + Int(outcome is :late)
+    :probe(probe) => State.add_probe.calls.size == 1
+      and every State.add_probe(state, added, time) returned _ {
+        added == probe and time == now and identical(self, state)
       }
+  }
+
+  // Only add_probe counts a train, and it starts from the state as it was.
+  claim never uses count_judgment except [State.add_probe]
+  claim before State.add_probe(state, _, _) { request is :probe(_) and identical(state, old self) }
+  claim never uses Sites.record except [count_judgment]
+
+  match request {
+    :query => return :report(@report())
+    :site_query(site) => return :site_report(@site_report(site))
+    :list_query(start, limit) => return :site_list(SiteList.new(@sites, start, limit))
+    :unreadable => @ignored_datagrams += 1
+    :probe(probe) => @add_probe(probe, now)
+  }
+
+  :done
+}
+
+// Whether `probe` would be the last of a train that's accepted.
+spec fn State.would_accept(self, probe: Probe) -> Bool {
+  arrivals = @trains.arrivals_of(probe.train) + [probe.arrival]
+  train.judge(arrivals, @trains.gap_multiple) is :accepted(_)
+}
+
+fn State.add_probe(edit self, probe: Probe, now: MonotonicTime) {
+  proved require not @trains.has_overdue(now) and @sites.now == now
+  spec before = old self
+  spec own_site = probe.train.sender.address.unmapped()
+
+  // Nothing moves a figure but an accepted train, and a site's only moves for one of its own.
+  claim @results.has_same_estimates(before.results) or before.would_accept(probe)
+  claim every site: SiteAddress {
+    @sites.trains_of(site) == before.sites.trains_of(site)
+      or (site == own_site and before.would_accept(probe))
+  }
+
+  // The probe is used once, and the counts for all senders follow from what came of it.
+  claim Trains.add.calls.size == 1
+  claim every Trains.add(_, added, time) returned outcome {
+    added == probe
+      and time == now
+      and match outcome {
+        :ended(judgment) => @results.has_recorded(judgment.verdict, before.results)
+        :waiting | :late => identical(@results, before.results)
+      }
+      and @ignored_datagrams == before.ignored_datagrams + Int(outcome is :late)
   }
 
   // The sites are told of each train that ends and each probe that's late, and of nothing else.
@@ -239,33 +256,23 @@ fn State.handle(edit self, request: Request, now: MonotonicTime) -> Answer {
     last Trains.add returned :ended(ended) and judgment == ended
   }
 
-  claim if request is :probe(probe) and Trains.add returned :late {
-    @sites.have_counted_late(probe.train.sender.address.unmapped(), old @sites)
+  claim if Trains.add returned :late {
+    @sites.have_counted_late(own_site, before.sites)
   } else {
-    count_judgment called or identical(@sites, old @sites)
+    count_judgment called or identical(@sites, before.sites)
   }
 
-  claim never uses Sites.record except [count_judgment]
-
-  match request {
-    :query => return :report(@report())
-    :site_query(site) => return :site_report(@site_report(site))
-    :list_query(start, limit) => return :site_list(SiteList.new(@sites, start, limit))
-    :unreadable => @ignored_datagrams += 1
-    :probe(probe) => match @trains.add(probe, now) {
-      :waiting => {}
-      :late => {
-        @ignored_datagrams += 1
-        @sites.count_late(probe.train.site())
-      }
-      :ended(judgment) => {
-        has_place = count_judgment(edit @results, edit @sites, judgment)
-        @log_judgment(judgment, has_place)
-      }
+  match @trains.add(probe, now) {
+    :waiting => {}
+    :late => {
+      @ignored_datagrams += 1
+      @sites.count_late(probe.train.site())
+    }
+    :ended(judgment) => {
+      has_place = count_judgment(edit @results, edit @sites, judgment)
+      @log_judgment(judgment, has_place)
     }
   }
-
-  :done
 }
 
 // Counts a train for all senders, and for its own site. Returns false if that site is left out. It
