@@ -33,7 +33,7 @@ pub data Report {
 pub Report is Json { writes_null = true }
 
 pub data SiteReport {
-  site: Text,
+  site: SiteAddress,
   capacity_bps: BitsPerSecond?,
   accepted: Int,
   recent: Int,
@@ -346,13 +346,13 @@ fn State.site_report(self, site: SiteAddress) -> SiteReport {
   claim result.recent == @sites.recent(site) and result.coarse == @sites.coarse(site)
   claim (result.capacity_bps is none) == (result.recent < result.min_trains)
   claim result.min_trains == @sites.min_trains and result.open == @trains.open_count_of(site)
-  claim result.late == @sites.late(site)
+  claim result.site == site and result.late == @sites.late(site)
   claim every reason: Reason {
     result.rejected.get(reason.name) == @sites.rejected_for(site, reason)
   }
 
   SiteReport {
-    site: "{site}",
+    site,
     capacity_bps: @sites.figure(site),
     accepted: @sites.accepted(site),
     recent: @sites.recent(site),

@@ -285,7 +285,7 @@ fn Model.explains_site(self, address: Str, report: SiteReport) -> Bool {
     late += max(arrivals.size - 2, 0)
   }
 
-  report.site == address
+  report.site == site(address)
     and report.capacity_bps == estimates.get(1)
     and report.accepted == estimates.size
     and report.recent == estimates.size

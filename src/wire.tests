@@ -78,7 +78,7 @@ test "any address can be asked about, as a reply writes it" (address: addr.Addr)
 test "the longest site report is no larger than the shortest query" {
   most = Int.max_value()
   report = SiteReport {
-    site: "ffff:ffff:ffff:ffff:ffff:ffff:ffff:ffff",
+    site: site("ffff:ffff:ffff:ffff:ffff:ffff:ffff:ffff"),
     capacity_bps: most,
     accepted: most,
     recent: most,

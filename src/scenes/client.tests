@@ -75,8 +75,11 @@ pub fn query() -> Report {
   json.try_decode<Report>(ask("QUERY".pad_end(512))) else panic("the query got no report")
 }
 
+// Decoding takes an address in any spelling, so this checks the reply's own.
 pub fn site_report(reply: Str) -> SiteReport {
-  json.try_decode<SiteReport>(reply) else panic("the site query got no report")
+  report = json.try_decode<SiteReport>(reply) else panic("the site query got no report")
+  expect reply.starts_with("\{\"site\":\"{report.site}\",")
+  report
 }
 
 // Unlike `ask`, this lets no time pass.
@@ -91,7 +94,7 @@ pub fn query_site(site: Str) -> SiteReport {
 // The report on a site that isn't kept, and has no open train.
 pub fn blank_report(site: Str, min_trains: Int) -> SiteReport {
   SiteReport {
-    site,
+    site: helpers.site(site),
     capacity_bps: none,
     accepted: 0,
     recent: 0,

@@ -1,6 +1,7 @@
 // Scenes of what a site is, and of its own figure and counts.
 import server/scenarios { move_clock, server_log, wait }
 import ../estimator { SiteReport }
+import ../helpers
 import ../main { with_server }
 import ./client {
   ask, ask_from, blank_report, query, query_site, send_probe, send_train, site_a, site_b, site_c,
@@ -29,7 +30,7 @@ test "each site has its own figure and counts, and QUERY covers them all" {
       + "\n"
     expect ask_from(site_b, "SITE 192.0.2.9") == reply_about_a
     own = site_report(ask_from(site_b, "SITE"))
-    expect own.site == "192.0.2.10" and own.capacity_bps == 1_000_000 and own.accepted == 3
+    expect own.site == helpers.site(site_b) and own.capacity_bps == 1_000_000 and own.accepted == 3
     log = server_log(0).join("\n")
     expect log.count("site figure") == 3
     expect log.count(`site figure site="192.0.2.9" capacity_bps=10000000`) == 1
@@ -85,7 +86,7 @@ test "an IPv4 address and its mapped form are one site" {
     for _ in 0..2 { send_train(site_a, 1, 1ms) }
     for text in ["SITE 192.0.2.9", "SITE ::ffff:192.0.2.9", "SITE"] {
       report = site_report(ask_from(site_a, text))
-      expect report.site == "192.0.2.9" and report.accepted == 1 and report.late == 2
+      expect report.site == helpers.site(site_a) and report.accepted == 1 and report.late == 2
     }
 
     expect site_report(ask("SITE 2001:DB8:0:0:0:0:0:1".pad_end(512, '\0')))
@@ -95,9 +96,13 @@ test "an IPv4 address and its mapped form are one site" {
 
 test "an IPv6 site is written in its standard short form" {
   with_server(() => {
-    expect query_site("2001:db8:0:0:1:0:0:1").site == "2001:db8::1:0:0:1"
-    expect query_site("2001:0:0:1:0:0:0:1").site == "2001:0:0:1::1"
-    expect query_site("2001:db8::1:1:1:1:1").site == "2001:db8:0:1:1:1:1:1"
-    expect query_site("0:0:0:0:0:0:0:0").site == "::"
+    for (asked, written) in [
+      ("2001:db8:0:0:1:0:0:1", "2001:db8::1:0:0:1"),
+      ("2001:0:0:1:0:0:0:1", "2001:0:0:1::1"),
+      ("2001:db8::1:1:1:1:1", "2001:db8:0:1:1:1:1:1"),
+      ("0:0:0:0:0:0:0:0", "::"),
+    ] {
+      expect ask("SITE {asked}".pad_end(512)).starts_with("\{\"site\":\"{written}\",")
+    }
   })
 }
