@@ -1,6 +1,6 @@
 // The datagrams that the responder reads and writes. README.md has their layout.
 import addr
-import json
+import json { Json }
 import ./addresses { SiteAddress }
 import ./estimator { Report, SiteReport }
 import ./site_list { SiteList }
@@ -94,12 +94,28 @@ fn parse_list(rest: [u8]) -> Topic? {
   :sites_from(if topic is :site(start) { start } else { lowest_address })
 }
 
-// A proof can't see how long JSON is, so each reply's size is checked as it's made.
-pub type Reply = Text where it.size <= min_query_size
+fn json_line<T: Json>(value: T) -> Text { "{json.encode(value)}\n" }
 
-pub fn encode_report(report: Report) -> Reply { "{json.encode(report)}\n" }
+// Every reply is made here. A proof can't see how long JSON is, so its size is checked each time.
+fn reply_of<T: Json>(value: T, max_size: Size) -> Text {
+  claim result == json_line(value) and result.size <= max_size
 
-pub fn encode_site_report(report: SiteReport) -> Reply { "{json.encode(report)}\n" }
+  reply = json_line(value)
+  if reply.size > max_size { panic("a reply fits in its query") }
+  reply
+}
+
+pub fn encode_report(report: Report) -> Text {
+  claim result.size <= 512
+
+  reply_of(report, min_query_size)
+}
+
+pub fn encode_site_report(report: SiteReport) -> Text {
+  claim result.size <= 512
+
+  reply_of(report, min_query_size)
+}
 
 // No site takes fewer bytes in a list than this one does.
 const shortest_listed_site = `{"site":"::","capacity_bps":0,"recent":0}`
@@ -108,11 +124,9 @@ const shortest_listed_site = `{"site":"::","capacity_bps":0,"recent":0}`
 pub fn most_sites_in(reply_size: Size) -> Size { reply_size / shortest_listed_site.size }
 
 pub fn encode_list(list: SiteList, query_size: Size) -> Text {
-  claim result == line_of(cut_to_fit(list, query_size)) and result.size <= query_size
+  claim result == json_line(cut_to_fit(list, query_size)) and result.size <= query_size
 
-  reply = line_of(cut_to_fit(list, query_size))
-  if reply.size > query_size { panic("a query has room for the sites that were counted") }
-  reply
+  reply_of(cut_to_fit(list, query_size), query_size)
 }
 
 // A whole list can be far longer than its query, so this leaves out the sites that don't fit. Any
@@ -124,10 +138,8 @@ fn cut_to_fit(list: SiteList, query_size: Size) -> SiteList {
   for at, listed in list.sites {
     sites_size += json.encode(listed).size + Int(at > 0)  // A comma comes before all but the first.
     frame = SiteList { kept: list.kept, sites: [], next: list.site_after(at + 1) }
-    if at > 0 and line_of(frame).size + sites_size > query_size { return list.cut_to(at) }
+    if at > 0 and json_line(frame).size + sites_size > query_size { return list.cut_to(at) }
   }
 
   list
 }
-
-fn line_of(list: SiteList) -> Text { "{json.encode(list)}\n" }
