@@ -18,6 +18,9 @@ pub type Topic = all_senders | own_site | site(SiteAddress) | sites_from(SiteAdd
 
 pub type Message = probe(ProbeHeader) | query(Topic)
 
+// What a site query or a list query has between its word and its padding.
+type Argument = absent | address(SiteAddress)
+
 spec fn is_padding(bytes: [u8]) -> Bool {
   every byte in bytes { byte == ' ' or byte == 0 }
 }
@@ -27,13 +30,22 @@ pub fn parse(datagram: [u8]) -> Message? {
   claim (result is some(:query(:all_senders)))
     == (datagram.starts_with("QUERY") and datagram.size >= 512)
   claim if datagram.starts_with("SITE") and datagram.size >= 512 {
-    if parse_site(datagram[4..]) is some(topic) { result == :query(topic) } else { result is none }
+    match parse_argument(datagram[4..]) {
+      some(:absent) => result == :query(:own_site)
+      some(:address(site)) => result == :query(:site(site))
+      none => result is none
+    }
   } else {
     result is not some(:query(:own_site | :site(_)))
   }
 
   claim if datagram.starts_with("LIST") and datagram.size >= 512 {
-    if parse_list(datagram[4..]) is some(topic) { result == :query(topic) } else { result is none }
+    match parse_argument(datagram[4..]) {
+      some(:absent) => result is some(:query(:sites_from(start)))
+        and every site: SiteAddress { not site.is_before(start) }
+      some(:address(start)) => result == :query(:sites_from(start))
+      none => result is none
+    }
   } else {
     result is not some(:query(:sites_from(_)))
   }
@@ -51,8 +63,19 @@ pub fn parse(datagram: [u8]) -> Message? {
 
   if datagram.size >= min_query_size {
     if datagram.starts_with("QUERY") { return :query(:all_senders) }
-    if datagram.strip_prefix("SITE") is some(rest) { return :query(try parse_site(rest)) }
-    if datagram.strip_prefix("LIST") is some(rest) { return :query(try parse_list(rest)) }
+    if datagram.strip_prefix("SITE") is some(rest) {
+      return match try parse_argument(rest) {
+        :absent => :query(:own_site)
+        :address(site) => :query(:site(site))
+      }
+    }
+
+    if datagram.strip_prefix("LIST") is some(rest) {
+      return match try parse_argument(rest) {
+        :absent => :query(:sites_from(lowest_address))
+        :address(start) => :query(:sites_from(start))
+      }
+    }
   }
 
   if not datagram.starts_with("PROB") { return none }
@@ -62,36 +85,24 @@ pub fn parse(datagram: [u8]) -> Message? {
   if sequence < count { :probe(ProbeHeader { train_id, sequence, count }) } else { none }
 }
 
-// Reads what follows `SITE`.
-fn parse_site(rest: [u8]) -> Topic? {
-  claim (result is some(:own_site)) == is_padding(rest)
+// Reads what follows `SITE` or `LIST`.
+fn parse_argument(rest: [u8]) -> Argument? {
+  claim (result is some(:absent)) == is_padding(rest)
 
   // Otherwise, all that's before the padding has to be a space and an address.
   claim every end in 1..=rest.size {
     if is_padding(rest[end..]) and rest[end - 1] != ' ' and rest[end - 1] != 0 {
       if rest[0] == ' ' and addr.parse(rest[1..end]) is some(address) {
-        result == :site(address.unmapped())
+        result == :address(address.unmapped())
       } else {
         result is none
       }
     }
   }
 
-  last = rest.find_last_where(byte => byte != ' ' and byte != 0) else return :own_site
+  last = rest.find_last_where(byte => byte != ' ' and byte != 0) else return :absent
   address = try addr.parse(try rest[..last + 1].strip_prefix(" "))
-  :site(address.unmapped())
-}
-
-// Reads what follows `LIST`, which is spelled like what follows `SITE`.
-fn parse_list(rest: [u8]) -> Topic? {
-  claim (result is none) == (parse_site(rest) is none)
-  claim if parse_site(rest) is some(:site(address)) { result == :sites_from(address) }
-  claim if is_padding(rest) {
-    result is some(:sites_from(start)) and every site: SiteAddress { not site.is_before(start) }
-  }
-
-  topic = try parse_site(rest)
-  :sites_from(if topic is :site(start) { start } else { lowest_address })
+  :address(address.unmapped())
 }
 
 fn json_line<T: Json>(value: T) -> Text { "{json.encode(value)}\n" }
