@@ -8,6 +8,7 @@ import ./estimator { Inbox, Settings }
 import ./responder
 import ./results { TrainCount }
 import ./sites { SiteCount }
+import ./startup
 import ./train { GapMultiple }
 
 // Nothing is ever sent but the reply to a query, so the responder can't be used to flood anyone.
@@ -80,32 +81,24 @@ fn main() -> u8 {
 
   options = cli.read<Options>("dispersion") catch e { return cli.report(e) }
   _serving = serving.begin()
-  socket = net.listen_udp(options.listen.host, options.listen.port) catch e {
-    return io.report(1, "dispersion: {e}")
-  }
+  socket = startup.open_socket(options.listen) catch e { return io.report(1, "dispersion: {e}") }
+  if cancel_at_signal(() => startup.warm_up(socket)) is :canceled { return 0 }
 
-  responder.ask_for_buffer(socket)
-  if not responder.enable_timestamps(socket) {
-    return io.report(1, "dispersion: this system can't timestamp datagrams")
-  }
-
-  if not responder.enable_destinations(socket) {
-    return io.report(1, "dispersion: this system can't say where a datagram was sent")
-  }
-
-  if not until_stopped(() => responder.warm_up(socket)) { return 0 }
   port = LocalPort.of_socket(socket) else panic("a listening socket has a port")
   Console.line("listening on {options.listen.line_with_port(port)}")
-  was_told_to_stop = until_stopped(() => serve(socket, options.settings()))
-  if was_told_to_stop { 0 } else { io.report(1, "dispersion: the socket failed") }
+  match cancel_at_signal(() => run_tasks(socket, options.settings())) {
+    :canceled => 0
+    :socket_failed => io.report(1, "dispersion: the socket failed")
+  }
 }
 
-// Cancels `work` at SIGTERM or SIGINT.
-fn until_stopped(work: fn() -> Bool) -> Bool {
+// Runs `work`, and cancels it at SIGTERM or SIGINT.
+fn cancel_at_signal<R>(work: fn() -> R) -> R {
   tasks.cancel_when(work, () => { _ = Signal.wait_for_term() })
 }
 
-fn serve(socket: net.Socket, settings: Settings) -> Bool {
+// Runs the responder and the estimator side by side, with a mailbox between them.
+fn run_tasks(socket: net.Socket, settings: Settings) -> responder.Ending {
   with Inbox = mailbox.new() {
     tasks.cancel_when(() => responder.serve(socket), () => estimator.run(settings))
   }

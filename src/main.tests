@@ -47,6 +47,19 @@ test "a second responder can't have the port" {
   with_server(() => { expect run_command("--listen 127.0.0.1:8090").exit_code == 1 })
 }
 
+test "on a system that lacks a socket option, it says which and doesn't start" {
+  (granted, message) = each(
+    (1, "this system can't timestamp datagrams"),
+    (2, "this system can't say where a datagram was sent"),
+  )
+  scenarios.run(main, autostart: false, () => {
+    for _ in 0..granted { Datagrams.set_option.answer_next(:done) }
+    Datagrams.set_option.answer_next(:failed(:absent))
+    result = run_command("--listen 127.0.0.1:8090")
+    expect result.exit_code == 1 and result.stderr == "dispersion: {message}\n"
+  })
+}
+
 // A real kernel's timestamps can be wrong in that time, though a scene's never are.
 test "no train from a start's first half second counts, and the first after `listening on` does" {
   (pause, pairs) = each((0ms, 0), (1ms, 1), (250ms, 10), (495ms, 1), (0ms, 1), (0ms, 248))

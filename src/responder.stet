@@ -1,4 +1,5 @@
-// Reads the socket. It feeds probes to the estimator, and answers queries.
+// Reads the socket, once `startup` has made it ready. It feeds probes to the estimator, and answers
+// queries.
 import net
 import sockets
 import tasks
@@ -6,53 +7,11 @@ import ./estimator
 import ./grouping { Probe, TrainKey }
 import ./addresses { SiteAddress }
 import ./train { Arrival }
-import ./wire { ProbeHeader, Topic }
-
-const max_datagram_size = 65_535
-const buffer_size = 1_048_576
-
-// How long Linux is given to turn timestamps on. It doesn't say when it has.
-const warm_up_time = 500ms
-
-// The socket never holds more datagrams than this. Linux doubles its buffer, and charges over 256
-// bytes for each.
-const max_queued = 2 * buffer_size / 256
+import ./wire { ProbeHeader, Topic, max_datagram_size }
 
 data Query { topic: Topic, received: sockets.Received }
 
-// Makes room for a long, fast train, which `Udp.listen` doesn't do on port 0. A system that grants
-// less still works for shorter trains.
-pub fn ask_for_buffer(socket: net.Socket) {
-  _ = Datagrams.set_option(socket, :receive_buffer, :number(buffer_size))
-}
-
-// Has the kernel stamp each datagram as it arrives. A clock that was read here would measure how
-// fast this program empties the socket, and not the link. Returns false if the system can't.
-pub fn enable_timestamps(socket: net.Socket) -> Bool {
-  Datagrams.set_option(socket, :timestamps, :on) is :done
-}
-
-// Has the kernel say which of this machine's addresses each datagram was sent to. Returns false if
-// the system can't.
-pub fn enable_destinations(socket: net.Socket) -> Bool {
-  Datagrams.set_option(socket, :packet_info, :on) is :done
-}
-
-// Linux turns timestamps on in the background, and a datagram that came before then is stamped when
-// it's read, however much later that is. So this waits, and then drops all that has come. Returns
-// false if it was canceled.
-pub fn warm_up(socket: net.Socket) -> Bool {
-  if Timer.sleep(warm_up_time) is not :woke { return false }
-
-  // Under a flood the socket may never be empty, so this can't wait for that.
-  var bytes = List<u8>()
-  for _ in 0..max_queued {
-    bytes.clear()
-    if Udp.receive_now(socket, edit bytes, max_datagram_size) is not :ok(_, _) { break }
-  }
-
-  true
-}
+pub type Ending = canceled | socket_failed
 
 fn stamped_probe(header: ProbeHeader, received: sockets.Received) -> Probe {
   claim result.train.sender == received.sender.endpoint() and result.train.id == header.train_id
@@ -179,8 +138,8 @@ fn answer_query(socket: net.Socket, query: Query) {
 }
 
 // Each query has a task of its own, so a reply that has to wait doesn't hold up the datagrams
-// behind it. Returns true if it was canceled, and false if the socket failed.
-pub fn serve(socket: net.Socket) -> Bool {
+// behind it.
+pub fn serve(socket: net.Socket) -> Ending {
   claim before answer_query(_, query) { receive_until_query returned :ok(query) }
 
   // Whatever is sent goes back the way that a query came, or the client wouldn't take it.
@@ -196,5 +155,5 @@ pub fn serve(socket: net.Socket) -> Bool {
     () => receive_until_query(socket) catch _ { :done },  // The responder is stopping.
     query => answer_query(socket, query),
   )
-  tasks.is_canceled()
+  if tasks.is_canceled() { :canceled } else { :socket_failed }
 }

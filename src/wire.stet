@@ -6,6 +6,8 @@ import ./estimator { Report, SiteReport }
 import ./site_list { SiteList }
 import ./train { ProbeCount }
 
+pub const max_datagram_size = 65_535
+
 // A sender's address can be forged, so a query has to be padded to the size of the longest report.
 const min_query_size = 512
 
