@@ -6,14 +6,15 @@ import tasks
 import server/mailbox
 import ./addresses { SiteAddress }
 import ./grouping { Judgment, Probe, Trains }
-import ./results { Results, TrainCount }
+import ./results { Results }
 import ./site_list { SiteList }
 import ./sites { SiteCount, Sites }
 import ./train { BitsPerSecond, GapMultiple, Reason }
+import ./window { TrainCount }
 
 pub data Settings {
   min_trains: TrainCount,
-  window: TrainCount,
+  window_size: TrainCount,
   gap_multiple: GapMultiple,
   train_timeout: Duration,
   site_age: Duration,
@@ -128,8 +129,10 @@ pub fn run(settings: Settings) {
 
   var state = State {
     trains: Trains.new(settings.gap_multiple, settings.train_timeout),
-    results: Results.new(settings.min_trains, settings.window),
-    sites: Sites.new(settings.min_trains, settings.window, settings.site_age, settings.max_sites),
+    results: Results.new(settings.min_trains, settings.window_size),
+    sites: Sites.new(
+      settings.min_trains, settings.window_size, settings.site_age, settings.max_sites,
+    ),
   }
 
   while not tasks.is_canceled() {
@@ -154,9 +157,9 @@ spec fn State.follows(self, settings: Settings) -> Bool {
   @trains.gap_multiple == settings.gap_multiple
     and @trains.timeout == settings.train_timeout
     and @results.min_trains == settings.min_trains
-    and @results.window == settings.window
+    and @results.window_size == settings.window_size
     and @sites.min_trains == settings.min_trains
-    and @sites.window == settings.window
+    and @sites.window_size == settings.window_size
     and @sites.max_age == settings.site_age
     and @sites.max_sites == settings.max_sites
 }

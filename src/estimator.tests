@@ -8,13 +8,13 @@ with Inbox = mailbox.new(), Log = FakeLog.new()
 
 fn with_estimator<R>(
   min_trains: TrainCount = 2,
-  window: TrainCount = 10,
+  window_size: TrainCount = 10,
   max_sites: SiteCount = 1000,
   f: fn() -> R,
 ) -> R {
   settings = Settings {
     min_trains,
-    window,
+    window_size,
     gap_multiple: 3,
     train_timeout: 5s,
     site_age: 10m,
@@ -178,21 +178,21 @@ fn readings_after(pairs: [(u16, Duration)]) -> List<(BitsPerSecond?, Int)> {
 }
 
 test "a coarse train is reported before there's a figure, and until it leaves the window" {
-  with_estimator(min_trains: 2, window: 2, () => {
+  with_estimator(min_trains: 2, window_size: 2, () => {
     expect readings_after([(1250, 50us), (1250, 200us), (1250, 400us)])
       == [(none, 1), (50_000_000, 1), (25_000_000, 0)]
   })
 }
 
 test "a coarse train isn't mistaken for another with the same estimate" {
-  with_estimator(min_trains: 1, window: 2, () => {
+  with_estimator(min_trains: 1, window_size: 2, () => {
     expect readings_after([(1250, 100us), (625, 50us), (1250, 100us), (1250, 100us)])
       == [(100_000_000, 0), (100_000_000, 1), (100_000_000, 1), (100_000_000, 0)]
   })
 }
 
 test "a site's coarse train stays in its own window, until it ages out" {
-  with_estimator(min_trains: 1, window: 2, () => {
+  with_estimator(min_trains: 1, window_size: 2, () => {
     submit_train(1, gap: 50us, size: 1250)
     for id in 2..=4 {
       submit_train(id, gap: 10ms, size: 1250, from: "192.0.2.2:4000")

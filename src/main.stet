@@ -6,10 +6,10 @@ import tasks
 import server/mailbox
 import ./estimator { Inbox, Settings }
 import ./responder
-import ./results { TrainCount }
 import ./sites { SiteCount }
 import ./startup
 import ./train { GapMultiple }
+import ./window { TrainCount }
 
 // Nothing is ever sent but the reply to a query, so the responder can't be used to flood anyone.
 claim never uses network except [
@@ -40,7 +40,7 @@ data Options is cli.Cli {
 fn Options.settings(self) -> Settings {
   Settings {
     min_trains: @min_trains,
-    window: @window,
+    window_size: @window,
     gap_multiple: @gap_multiple,
     train_timeout: @train_timeout,
     site_age: @site_age,
@@ -53,7 +53,7 @@ fn main() -> u8 {
   claim before estimator.run(settings) {
     any cli.read<Options>(_, _, _, _, _) returned options {
       settings.min_trains == options.min_trains
-        and settings.window == options.window
+        and settings.window_size == options.window
         and settings.gap_multiple == options.gap_multiple
         and settings.train_timeout == options.train_timeout
         and settings.site_age == options.site_age

@@ -1,42 +1,42 @@
 // What the judged trains add up to: the counts, and the figure that's published.
 import ./median
 import ./train { BitsPerSecond, Reason, Verdict }
-import ./window { Window, estimates_of }
-
-pub type TrainCount = Int where 1 <= it <= 100_000
+import ./window { TrainCount, Window, estimates_of }
 
 pub type Results {
   pub readonly min_trains: TrainCount,
-  pub readonly window: TrainCount,
+  pub readonly window_size: TrainCount,
   pub readonly accepted: Size = 0,
   rejected: Map<Reason, Int> = Map(),
 
   // The trains that the figure is taken from.
-  latest: Window = Window.new(),
+  window: Window = Window.new(),
 }
-  claim @latest.size() == min(@accepted, @window)
+  claim @window.size() == min(@accepted, @window_size)
 
-pub fn Results.new(min_trains: TrainCount, window: TrainCount) -> Results {
-  claim result.accepted == 0 and result.min_trains == min_trains and result.window == window
+pub fn Results.new(min_trains: TrainCount, window_size: TrainCount) -> Results {
+  claim result.accepted == 0
+    and result.min_trains == min_trains
+    and result.window_size == window_size
   claim result.judged_count() == 0 and result.coarse() == 0
 
-  Results { min_trains, window }
+  Results { min_trains, window_size }
 }
 
 pub fn Results.figure(self) -> BitsPerSecond? {
   claim (result is none) == (@accepted < @min_trains)
   claim if result is some(figure) {
-    median.is_median(figure, estimates_of(@latest.trains()))
-      and estimates_of(@latest.trains()).has(figure)
+    median.is_median(figure, estimates_of(@window.trains()))
+      and estimates_of(@window.trains()).has(figure)
   }
 
-  if @accepted < @min_trains { none } else { @latest.median() }
+  if @accepted < @min_trains { none } else { @window.median() }
 }
 
 pub fn Results.coarse(self) -> Size {
-  claim result == @latest.trains().count(measurement => measurement.spread_ns < 100_000)
+  claim result == @window.trains().count(measurement => measurement.spread_ns < 100_000)
 
-  @latest.coarse
+  @window.coarse
 }
 
 pub fn Results.rejected_for(self, reason: Reason) -> Int { @rejected.get(reason) else 0 }
@@ -49,19 +49,20 @@ pub spec fn Results.judged_count(self) -> Int {
 // they would have been.
 pub spec fn Results.has_same_estimates(self, before: Results) -> Bool {
   @accepted == before.accepted
-    and @latest.trains() == before.latest.trains()
+    and @window.trains() == before.window.trains()
     and @figure() == before.figure()
     and @coarse() == before.coarse()
 }
 
 // Whether these are the results `before`, with one more verdict.
 pub spec fn Results.has_recorded(self, verdict: Verdict, before: Results) -> Bool {
-  earlier = before.latest.trains()
+  earlier = before.window.trains()
   estimates_are_right = match verdict {
     :rejected(_) => @has_same_estimates(before)
     :accepted(measurement) => @accepted == before.accepted + 1
-      and @latest.trains()
-        == (if before.accepted < before.window { earlier } else { earlier[1..] }) + [measurement]
+      and @window.trains()
+        == (if before.accepted < before.window_size { earlier } else { earlier[1..] })
+          + [measurement]
   }
 
   estimates_are_right and every reason: Reason {
@@ -70,15 +71,15 @@ pub spec fn Results.has_recorded(self, verdict: Verdict, before: Results) -> Boo
 }
 
 pub fn Results.record(edit self, verdict: Verdict) {
-  claim @min_trains == old @min_trains and @window == old @window
+  claim @min_trains == old @min_trains and @window_size == old @window_size
   claim @has_recorded(verdict, old self)
   claim @judged_count() == (old self).judged_count() + 1
 
   match verdict {
     :rejected(reason) => @rejected.get_or_insert(reason, 0) += 1
     :accepted(measurement) => {
-      if @latest.size() == @window { @latest.drop_oldest() }
-      @latest.push(measurement)
+      if @window.size() == @window_size { @window.drop_oldest() }
+      @window.push(measurement)
       @accepted += 1
     }
   }

@@ -12,7 +12,7 @@ fn figures(take results: Results, verdicts: [Verdict]) -> List<BitsPerSecond?> {
 }
 
 test "rejected trains don't count toward the minimum, or move the figure" {
-  expect figures(Results.new(min_trains: 2, window: 10), [
+  expect figures(Results.new(min_trains: 2, window_size: 10), [
     accepted(50),
     :rejected(:lost),
     accepted(70),
@@ -22,7 +22,7 @@ test "rejected trains don't count toward the minimum, or move the figure" {
 }
 
 test "one wild estimate doesn't move the figure" {
-  expect figures(Results.new(min_trains: 3, window: 10), [
+  expect figures(Results.new(min_trains: 3, window_size: 10), [
     accepted(100),
     accepted(100),
     accepted(9_000_000),
@@ -31,7 +31,7 @@ test "one wild estimate doesn't move the figure" {
 }
 
 test "the figure follows a path that has changed" {
-  expect figures(Results.new(min_trains: 1, window: 3), [
+  expect figures(Results.new(min_trains: 1, window_size: 3), [
     accepted(10),
     accepted(10),
     accepted(10),
@@ -51,9 +51,9 @@ fn near_the_threshold(verdict: Verdict) -> Verdict {
 test "the results agree with a plain list" (
   verdicts: List<Verdict>,
   min_trains: SmallCount,
-  window: SmallCount,
+  window_size: SmallCount,
 ) {
-  var results = Results.new(min_trains, window), estimates = List<Int>(), spreads = List<Int>()
+  var results = Results.new(min_trains, window_size), estimates = List<Int>(), spreads = List<Int>()
   for verdict in verdicts.map(near_the_threshold) {
     results.record(verdict)
     if verdict is :accepted(measurement) {
@@ -61,11 +61,11 @@ test "the results agree with a plain list" (
       spreads.push(measurement.spread_ns)
     }
 
-    expect results.coarse() == spreads.last_items(window).count(spread => spread < 100_000)
+    expect results.coarse() == spreads.last_items(window_size).count(spread => spread < 100_000)
     if estimates.size < min_trains {
       expect results.figure() is none
     } else {
-      latest = estimates.last_items(window).sorted()
+      latest = estimates.last_items(window_size).sorted()
       expect results.figure() == latest[latest.size.ceil_div(2) - 1]
     }
   }

@@ -1,7 +1,6 @@
 // One kept site: its counts, its recent trains, and where those put it among the other sites.
-import ./results { TrainCount }
 import ./train { Reason, Verdict }
-import ./window { Window }
+import ./window { TrainCount, Window }
 
 // The counts are since the site was added.
 pub type Site {
@@ -13,12 +12,12 @@ pub type Site {
 
   // Its probes that came after their trains were judged.
   pub readonly late: Size = 0,
-  pub readonly recent: Window = Window.new(),
 
-  // When each of the recent trains was accepted.
+  // Its recent trains, and when each was accepted.
+  pub readonly window: Window = Window.new(),
   pub readonly accepted_at: Deque<MonotonicTime> = Deque(),
 }
-  claim @accepted_at.size == @recent.size() <= @accepted
+  claim @accepted_at.size == @window.size() <= @accepted
   claim @accepted_at.items().is_sorted()
 
 // A place in the line to be forgotten. The sites with no accepted train come first.
@@ -39,8 +38,8 @@ pub fn Site.age_key(self) -> AgeKey? {
 pub fn Site.rejected_for(self, reason: Reason) -> Int { @rejected.get(reason) else 0 }
 
 // Whether every train that the site holds is a recent one.
-pub spec fn Site.is_current(self, window: Int, now: MonotonicTime, max_age: Duration) -> Bool {
-  @recent.size() <= window
+pub spec fn Site.is_current(self, window_size: Int, now: MonotonicTime, max_age: Duration) -> Bool {
+  @window.size() <= window_size
     and every time in @accepted_at.items() { time <= now and now - time < max_age }
 }
 
@@ -49,7 +48,7 @@ pub spec fn Site.is_current(self, window: Int, now: MonotonicTime, max_age: Dura
 pub spec fn Site.is_aged(self, before: Site, now: MonotonicTime, max_age: Duration) -> Bool {
   gone = before.accepted_at.size - @accepted_at.size
   gone >= 0
-    and @recent.trains() == before.recent.trains()[gone..]
+    and @window.trains() == before.window.trains()[gone..]
     and @accepted_at.items() == before.accepted_at.items()[gone..]
     and (every at in 0..gone { now - before.accepted_at.items()[at] >= max_age })
     and @turn == before.turn
@@ -64,13 +63,13 @@ pub spec fn Site.has_counted(
   verdict: Verdict,
   turn: Size,
   now: MonotonicTime,
-  window: TrainCount,
+  window_size: TrainCount,
   before: Site,
 ) -> Bool {
-  gone = Int(before.recent.size() == window)
+  gone = Int(before.window.size() == window_size)
   trains_are_right = match verdict {
     :rejected(_) => identical(self, Site { ..before, rejected: @rejected })
-    :accepted(measurement) => @recent.trains() == before.recent.trains()[gone..] + [measurement]
+    :accepted(measurement) => @window.trains() == before.window.trains()[gone..] + [measurement]
       and @accepted_at.items() == before.accepted_at.items()[gone..] + [now]
       and @accepted == before.accepted + 1
       and @turn == turn
@@ -83,8 +82,8 @@ pub spec fn Site.has_counted(
 
 // Whether this is the site `before`, less its oldest recent train.
 pub spec fn Site.has_dropped_oldest(self, before: Site) -> Bool {
-  before.recent.size() > 0
-    and @recent.trains() == before.recent.trains()[1..]
+  before.window.size() > 0
+    and @window.trains() == before.window.trains()[1..]
     and @accepted_at.items() == before.accepted_at.items()[1..]
     and @turn == before.turn
     and @accepted == before.accepted
@@ -102,16 +101,16 @@ pub fn Site.count_train(
   verdict: Verdict,
   turn: Size,
   now: MonotonicTime,
-  window: TrainCount,
+  window_size: TrainCount,
 ) {
   proved require every time in @accepted_at.items() { time <= now }
-  claim @has_counted(verdict, turn, now, window, old self)
+  claim @has_counted(verdict, turn, now, window_size, old self)
 
   match verdict {
     :rejected(reason) => @rejected.get_or_insert(reason, 0) += 1
     :accepted(measurement) => {
-      if @recent.size() == window { @drop_oldest() }
-      @recent.push(measurement)
+      if @window.size() == window_size { @drop_oldest() }
+      @window.push(measurement)
       @accepted_at.push_back(now)
       @accepted += 1
       @turn = turn
@@ -122,9 +121,9 @@ pub fn Site.count_train(
 pub fn Site.count_late(edit self) { @late += 1 }
 
 pub fn Site.drop_oldest(edit self) {
-  proved require @recent.size() > 0
+  proved require @window.size() > 0
   claim @has_dropped_oldest(old self)
 
-  @recent.drop_oldest()
+  @window.drop_oldest()
   @accepted_at.pop_front()
 }

@@ -2,9 +2,9 @@
 // through here, so the indexes can't fall behind. The rules for who is kept are in `sites`.
 import sorted { SortedMap }
 import ./addresses { AddressSet, SiteAddress }
-import ./results { TrainCount }
 import ./site { AgeKey, Place, Site }
 import ./train { Verdict }
+import ./window { TrainCount }
 
 // The two orders that a site moves in as its trains come and go.
 type Queues {
@@ -107,16 +107,16 @@ pub fn SiteTable.add(
   address: SiteAddress,
   verdict: Verdict,
   now: MonotonicTime,
-  window: TrainCount,
+  window_size: TrainCount,
 ) {
   proved require not @sites.has(address)
   spec turn = old @next_turn
   claim @differs_only_at(address, old self) and @sites.size == (old @sites).size + 1
   claim @sites.get(address) is some(site)
-    and site.has_counted(verdict, turn, now, window, Site.new(turn))
+    and site.has_counted(verdict, turn, now, window_size, Site.new(turn))
 
   var site = Site.new(@next_turn)
-  site.count_train(verdict, @next_turn, now, window)
+  site.count_train(verdict, @next_turn, now, window_size)
   @next_turn += 1
   @queues.add(address, site)
   @by_address.add(address)
@@ -138,23 +138,23 @@ pub fn SiteTable.count_train(
   address: SiteAddress,
   verdict: Verdict,
   now: MonotonicTime,
-  window: TrainCount,
+  window_size: TrainCount,
 ) {
   proved require @sites.has(address)
   proved require every time in @sites[address].accepted_at.items() { time <= now }
   claim @differs_only_at(address, old self) and @sites.size == (old @sites).size
   claim @sites.get(address) is some(site)
-    and site.has_counted(verdict, old @next_turn, now, window, (old @sites)[address])
+    and site.has_counted(verdict, old @next_turn, now, window_size, (old @sites)[address])
 
   edit site = @sites[address]
   @queues.remove(site)
-  site.count_train(verdict, @next_turn, now, window)
+  site.count_train(verdict, @next_turn, now, window_size)
   @next_turn += 1
   @queues.add(address, site)
 }
 
 pub fn SiteTable.drop_oldest(edit self, address: SiteAddress) {
-  proved require @sites.has(address) and @sites[address].recent.size() > 0
+  proved require @sites.has(address) and @sites[address].window.size() > 0
   claim @differs_only_at(address, old self) and @sites.size == (old @sites).size
   claim @sites.get(address) is some(site) and site.has_dropped_oldest((old @sites)[address])
 

@@ -1,16 +1,15 @@
 // The rules for which sites are kept, which of their trains are recent, and what their figures are.
 import ./addresses { SiteAddress }
 import ./median
-import ./results { TrainCount }
 import ./site_table { SiteTable }
 import ./train { BitsPerSecond, Measurement, Reason, Verdict }
-import ./window { estimates_of }
+import ./window { TrainCount, estimates_of }
 
 pub type SiteCount = Int where 1 <= it <= 100_000
 
 pub type Sites {
   pub readonly min_trains: TrainCount,
-  pub readonly window: TrainCount,
+  pub readonly window_size: TrainCount,
   pub readonly max_age: Duration,
   pub readonly max_sites: SiteCount,
 
@@ -20,12 +19,12 @@ pub type Sites {
 }
   claim every method {
     @min_trains == old @min_trains
-      and @window == old @window
+      and @window_size == old @window_size
       and @max_age == old @max_age
       and @max_sites == old @max_sites
   }
   claim @max_age > 0s and @table.sites.size <= @max_sites
-  claim every _, site in @table.sites { site.is_current(@window, @now, @max_age) }
+  claim every _, site in @table.sites { site.is_current(@window_size, @now, @max_age) }
 
   // A site that has a recent train is never forgotten.
   claim every pub method {
@@ -36,7 +35,7 @@ pub type Sites {
 
 // A site's recent trains, oldest first, and when each was accepted.
 pub spec fn Sites.trains_of(self, address: SiteAddress) -> [Measurement] {
-  if @table.sites.get(address) is some(site) { site.recent.trains() } else { [] }
+  if @table.sites.get(address) is some(site) { site.window.trains() } else { [] }
 }
 
 spec fn Sites.times_of(self, address: SiteAddress) -> [MonotonicTime] {
@@ -54,7 +53,7 @@ spec fn Sites.is_first_in_line(self, address: SiteAddress) -> Bool {
 }
 
 spec fn Sites.is_first_in_line_recent(self) -> Bool {
-  any first, site in @table.sites { @is_first_in_line(first) and site.recent.size() > 0 }
+  any first, site in @table.sites { @is_first_in_line(first) and site.window.size() > 0 }
 }
 
 // Whether these are the sites `before`, and all that they've lost is trains that had aged by `now`.
@@ -70,15 +69,15 @@ spec fn Sites.are_aged(self, before: Sites, now: MonotonicTime) -> Bool {
 
 pub fn Sites.new(
   min_trains: TrainCount,
-  window: TrainCount,
+  window_size: TrainCount,
   max_age: Duration,
   max_sites: SiteCount,
 ) -> Sites {
   require max_age > 0s
-  claim result.min_trains == min_trains and result.window == window
+  claim result.min_trains == min_trains and result.window_size == window_size
   claim result.max_age == max_age and result.max_sites == max_sites and result.kept_count() == 0
 
-  Sites { min_trains, window, max_age, max_sites }
+  Sites { min_trains, window_size, max_age, max_sites }
 }
 
 pub fn Sites.keeps(self, address: SiteAddress) -> Bool { @table.sites.has(address) }
@@ -93,7 +92,7 @@ pub fn Sites.figure(self, address: SiteAddress) -> BitsPerSecond? {
   }
 
   site = try @table.sites.get(address)
-  if site.recent.size() < @min_trains { none } else { site.recent.median() }
+  if site.window.size() < @min_trains { none } else { site.window.median() }
 }
 
 pub fn Sites.accepted(self, address: SiteAddress) -> Size {
@@ -103,13 +102,13 @@ pub fn Sites.accepted(self, address: SiteAddress) -> Size {
 pub fn Sites.recent(self, address: SiteAddress) -> Size {
   claim result == @trains_of(address).size
 
-  @table.sites.get(address)?.recent.size() else 0
+  @table.sites.get(address)?.window.size() else 0
 }
 
 pub fn Sites.coarse(self, address: SiteAddress) -> Size {
   claim result == @trains_of(address).count(measurement => measurement.spread_ns < 100_000)
 
-  @table.sites.get(address)?.recent.coarse else 0
+  @table.sites.get(address)?.window.coarse else 0
 }
 
 pub fn Sites.rejected_for(self, address: SiteAddress, reason: Reason) -> Int {
@@ -156,7 +155,7 @@ pub fn Sites.record(edit self, address: SiteAddress, verdict: Verdict) -> Bool {
 
   // An accepted train joins its own site's latest.
   claim if result and verdict is :accepted(measurement) {
-    gone = Int(before.recent(address) == @window)
+    gone = Int(before.recent(address) == @window_size)
     @trains_of(address) == before.trains_of(address)[gone..] + [measurement]
       and @times_of(address) == before.times_of(address)[gone..] + [@now]
   }
@@ -190,10 +189,10 @@ pub fn Sites.record(edit self, address: SiteAddress, verdict: Verdict) -> Bool {
   }
 
   if @keeps(address) {
-    @table.count_train(address, verdict, @now, @window)
+    @table.count_train(address, verdict, @now, @window_size)
   } else {
     if not @make_room() { return false }
-    @table.add(address, verdict, @now, @window)
+    @table.add(address, verdict, @now, @window_size)
   }
 
   true

@@ -7,7 +7,7 @@ data ModelSite { address: SiteAddress, judged: List<(Verdict, MonotonicTime)>, l
 
 data Model {
   min_trains: Int,
-  window: Int,
+  window_size: Int,
   max_age: Duration,
   max_sites: Int,
   now: MonotonicTime,
@@ -27,7 +27,7 @@ fn Model.accepted_of(self, address: SiteAddress) -> List<(Measurement, Monotonic
 
 fn Model.recent_of(self, address: SiteAddress) -> List<Measurement> {
   trains = @accepted_of(address)
-  trains.last_items(@window).filter(train => @now - train.1 < @max_age).map(train => train.0)
+  trains.last_items(@window_size).filter(train => @now - train.1 < @max_age).map(train => train.0)
 }
 
 fn Model.first_in_line(self) -> SiteAddress {
@@ -102,12 +102,12 @@ type SmallCount = Int where 1 <= it <= 5
 
 test "the sites agree with a plain list" (
   min_trains: SmallCount,
-  window: SmallCount,
+  window_size: SmallCount,
   max_sites: SmallCount,
 ) {
   addresses = ["192.0.2.1", "192.0.2.2", "192.0.2.3", "::192.0.2.1", "2001:db8::1"].map(site)
-  var sites = Sites.new(min_trains, window, max_age: 10s, max_sites)
-  var model = Model { min_trains, window, max_age: 10s, max_sites, now: Clock.monotonic() }
+  var sites = Sites.new(min_trains, window_size, max_age: 10s, max_sites)
+  var model = Model { min_trains, window_size, max_age: 10s, max_sites, now: Clock.monotonic() }
   for _ in 0..100 {
     if Sim.below(4) == 0 {
       model.now += sim.one_of([1us, 1s, 1s, 2s, 5s, 10s - 1us, 10s])
@@ -131,7 +131,7 @@ test "the sites agree with a plain list" (
 }
 
 test "the next deadline is when the oldest recent train of any site ages out" {
-  var sites = Sites.new(min_trains: 1, window: 2, max_age: 10s, max_sites: 2)
+  var sites = Sites.new(min_trains: 1, window_size: 2, max_age: 10s, max_sites: 2)
   start = Clock.monotonic()
   for second, sender in ["192.0.2.1", "192.0.2.2", "192.0.2.1", "192.0.2.1"] {
     sites.advance(start + 1s * second)
@@ -147,8 +147,12 @@ test "the next deadline is when the oldest recent train of any site ages out" {
 }
 
 test "a train stays recent under the longest age" {
-  var sites =
-    Sites.new(min_trains: 1, window: 1, max_age: Duration.from_ms(Int.max_value()), max_sites: 1)
+  var sites = Sites.new(
+    min_trains: 1,
+    window_size: 1,
+    max_age: Duration.from_ms(Int.max_value()),
+    max_sites: 1,
+  )
   sites.advance(Clock.monotonic())
   expect sites.record(site("192.0.2.1"), accepted(10))
   sites.advance(Clock.monotonic() + 24h * 365 * 100)

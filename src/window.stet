@@ -2,9 +2,12 @@
 import ./median
 import ./train { BitsPerSecond, Measurement }
 
+// A number of trains that a window may have to hold.
+pub type TrainCount = Int where 1 <= it <= 100_000
+
 pub type Window {
   // Oldest first.
-  latest: Deque<Measurement> = Deque(),
+  measurements: Deque<Measurement> = Deque(),
 
   // Their estimates in ascending order, so that neither a train nor a query needs a sort.
   ascending: List<Int> = [],
@@ -12,14 +15,14 @@ pub type Window {
   // How many of them are coarse.
   pub readonly coarse: Size = 0,
 }
-  claim @ascending.is_sorted() and is_permutation(@ascending, estimates_of(@latest.items()))
-  claim @coarse == @latest.items().count(measurement => measurement.spread_ns < 100_000)
+  claim @ascending.is_sorted() and is_permutation(@ascending, estimates_of(@measurements.items()))
+  claim @coarse == @measurements.items().count(measurement => measurement.spread_ns < 100_000)
 
 pub spec fn estimates_of(measurements: [Measurement]) -> [Int] {
   measurements.map(measurement => Int(measurement.estimate))
 }
 
-pub spec fn Window.trains(self) -> [Measurement] { @latest.items() }
+pub spec fn Window.trains(self) -> [Measurement] { @measurements.items() }
 
 pub fn Window.new() -> Window {
   claim result.trains().is_empty()
@@ -27,7 +30,7 @@ pub fn Window.new() -> Window {
   Window {}
 }
 
-pub fn Window.size(self) -> Size { @latest.size }
+pub fn Window.size(self) -> Size { @measurements.size }
 
 pub fn Window.median(self) -> BitsPerSecond {
   require @size() > 0
@@ -39,7 +42,7 @@ pub fn Window.median(self) -> BitsPerSecond {
 pub fn Window.push(edit self, measurement: Measurement) {
   claim @trains() == (old self).trains() + [measurement]
 
-  @latest.push_back(measurement)
+  @measurements.push_back(measurement)
   insert_sorted(edit @ascending, measurement.estimate)
   if measurement.is_coarse() { @coarse += 1 }
 }
@@ -48,9 +51,9 @@ pub fn Window.drop_oldest(edit self) {
   require @size() > 0
   claim @trains() == (old self).trains()[1..]
 
-  oldest = @latest.pop_front() else panic("the window has a train")
-  prove estimates_of((old @latest).items())
-    == [Int(oldest.estimate)] + estimates_of(@latest.items())
+  oldest = @measurements.pop_front() else panic("the window has a train")
+  prove estimates_of((old @measurements).items())
+    == [Int(oldest.estimate)] + estimates_of(@measurements.items())
   remove_sorted(edit @ascending, oldest.estimate)
   if oldest.is_coarse() { @coarse -= 1 }
 }
