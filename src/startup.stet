@@ -4,6 +4,7 @@ import net
 import sockets
 import ./wire { max_datagram_size }
 
+// main's claims spell out these two numbers, so that a slip here fails their proofs.
 const buffer_size = 1_048_576
 
 // How long Linux is given to turn timestamps on. It doesn't say when it has.

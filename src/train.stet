@@ -28,6 +28,7 @@ pub type Reason =
 pub data Measurement { estimate: BitsPerSecond, spread_ns: Int }
 
 // Arrivals are stamped to the microsecond, so over a shorter spread a tick is more than 1% of it.
+// The claims on `coarse` spell this number out, so that a slip here fails their proofs.
 const min_fine_spread_ns = 100_000
 
 pub fn Measurement.is_coarse(self) -> Bool { @spread_ns < min_fine_spread_ns }

@@ -9,6 +9,7 @@ import ./train { ProbeCount }
 pub const max_datagram_size = 65_535
 
 // A sender's address can be forged, so a query has to be padded to the size of the longest report.
+// Claims spell this number out, so that a slip here fails their proofs.
 const min_query_size = 512
 
 const lowest_address: SiteAddress = :v4(0)
