@@ -1,37 +1,25 @@
 # Probe dispersion capacity estimator
 
-A UDP responder that finds the capacity of the narrowest link between two sites. A sender fires
-short trains of equal-sized probes at it, and the narrowest link spreads each train out. From that
-spread the responder estimates a capacity. **To measure a path, send trains over it and then a site
-query,** which gives the median of that site's recent trains.
+This program finds the capacity of the narrowest link between two sites, without flooding it. It
+runs at one site as a UDP *responder*. A sender at the other site fires short *trains* of
+equal-sized probes at it, and the narrowest link spreads each train out. The responder estimates a
+capacity from each train's spread, and rejects the trains that were disturbed on the way. When you
+ask, it gives the median of that site's recent estimates, which is called the site's *figure*.
 
 A *site* is a sender's IP address, whatever the port. So senders behind one address, as with NAT,
 are one site. An IPv4 address and its IPv4-mapped IPv6 form are one site too.
 
-## Running it
+## Measuring a path
 
-    stet build
-    tmp/main --listen 127.0.0.1:9000
+To try it on one machine, build and start the responder, and wait until it prints `listening on`:
 
-| Option | Default | Meaning |
-|-|-|-|
-| `--listen HOST:PORT` | required | Where probes and queries arrive. `0.0.0.0` is every IPv4 address, and `[::]` is IPv6 too |
-| `--min-trains N` | 5 | How many trains to accept before publishing a figure |
-| `--window N` | 1000 | How many of the latest accepted trains the median is of, from `--min-trains` to 100,000 |
-| `--gap-multiple N` | 3 | A gap beyond this many median gaps rejects its train. At least 1, with up to two decimals |
-| `--train-timeout TIME` | 5s | How long a train has to arrive, from its first probe |
-| `--site-age TIME` | 10m | How long an accepted train counts toward its site's figure. More than 0s |
-| `--max-sites N` | 1000 | How many sites to keep, from 1 to 100,000 |
+```sh
+stet build
+tmp/main --listen 127.0.0.1:9000
+```
 
-**Wait for `listening on` before you send.** It comes half a second after the port opens, and what
-arrived in that time is dropped, uncounted. Linux turns timestamps on in the background, and doesn't
-say when it has, so the wait is fixed. If a machine ever took longer than that half second, its
-first estimates could be far off.
-
-At the defaults, full sites take about 40 MB: that's 1,000 sites with 1,000 recent trains each. It
-grows with `--max-sites` times `--window`, at about 40 bytes a train.
-
-This sends ten trains at about 1 Mbit/s, and asks for its own site's figure:
+Then run this in another terminal. It sends ten trains at about 1 Mbit/s, and asks for its own
+site's figure:
 
 ```sh
 python3 - <<'END'
@@ -49,7 +37,17 @@ print(s.recv(512).decode(), end="")
 END
 ```
 
-This prints every kept site, with its figure and how many of its trains are recent:
+It prints a line like the one below. The figure is `capacity_bps`, in bits per second, and it's null
+until five trains have been accepted.
+
+    {"site":"127.0.0.1","capacity_bps":966744,"accepted":10,"recent":10,"coarse":0,"min_trains":5,"open":0,"rejected":{"mismatched":0,"duplicated":0,"lost":0,"reordered":0,"untimed":0,"outlier_gap":0,"crowded_out":0},"late":0}
+
+To measure a real path, start the responder at the far end with `--listen 0.0.0.0:9000`. Put that
+machine's address in the script, and move the pause so that it comes after each train and not after
+each probe.
+
+This prints every site that the responder keeps, with its figure and how many of its trains are
+recent:
 
 ```sh
 python3 - <<'END'
@@ -69,36 +67,83 @@ while True:
 END
 ```
 
+## Running the responder
+
+| Option | Default | Meaning |
+|-|-|-|
+| `--listen HOST:PORT` | required | Where probes and queries arrive. `0.0.0.0` is every IPv4 address, and `[::]` is IPv6 too |
+| `--min-trains N` | 5 | How many trains to accept before publishing a figure |
+| `--window N` | 1000 | How many of the latest accepted trains the median is of, from `--min-trains` to 100,000 |
+| `--gap-multiple N` | 3 | A gap beyond this many median gaps rejects its train. At least 1, with up to two decimals |
+| `--train-timeout TIME` | 5s | How long a train has to arrive, from its first probe |
+| `--site-age TIME` | 10m | How long an accepted train counts toward its site's figure. More than 0s |
+| `--max-sites N` | 1000 | How many sites to keep, from 1 to 100,000 |
+
+The responder prints `listening on` half a second after the port opens. What arrived in that time is
+dropped, uncounted, so a train that's under way then counts as `lost`. The wait lets Linux turn
+timestamps on, which it does in the background. Linux doesn't say when it has, so the wait is fixed.
+If a machine ever took longer than that half second, its first estimates could be far off.
+
+SIGTERM or SIGINT drops the open trains and exits with 0, even before `listening on`. Nothing is
+saved. A bad option exits with 2, and a port that can't be used exits with 1.
+
+Memory grows with each site that's kept, and with each of its recent trains. The whole process took
+51 MB with 1,000 sites of 1,000 recent trains, which is as full as the defaults allow. It took 67 MB
+with 100,000 sites of three trains each.
+
 Each train's estimate or rejection, and each published figure, is logged to standard error. An
 accepted train's line also has `spread_ns`, the nanoseconds from its first arrival to its last.
 Each accepted train after which its site has a figure adds a `site figure` line, with `site` and
 `capacity_bps`. Each train whose site there's no room for adds a `site left out` line, with `site`,
 after its other lines. Ageing logs nothing.
 
-**If the log shows that real sites are left out, raise `--max-sites`.** A site keeps its place for
-as long as it has a recent train, whoever it is. So strangers can hold all the free places, with one
-accepted train for each address every `--site-age`.
+## What can skew a figure
 
-Nothing is saved. Anyone who can reach the port can list the sites' addresses and ask about any
-site, and can send trains from a forged address and so move its figure. So put the responder behind
-a firewall that admits only your senders and clients.
+The responder gives no warning of the first three of these.
 
-Arrivals are stamped by the kernel, to the microsecond. So an accepted train whose spread is under
-100 microseconds is *coarse*: it counts toward the figure, but its estimate can be far off. Pairs of
-1,500-byte probes read 6 Gbit/s on a 5 Gbit/s link, and 12 Gbit/s on any from 10 up.
+- **Headers aren't counted.** A probe's size is its UDP payload, so the figure is below the link's
+  capacity at the IP layer. Over IPv4 it's 1.9% low with 1,472-byte probes, and 30% low with 64-byte
+  ones.
+- **Traffic that shares the link lowers the figure.** That includes another site's trains, so two
+  sites that send at the same moments can each read half of the capacity. Long trains suffer more
+  from other traffic than short ones.
+- **Short gaps raise the figure.** Only a long gap is an outlier. So a train whose probes were
+  bunched up, as when a receiver takes packets in batches, can be accepted and read too high.
+- **A very short train is timed roughly.** The kernel stamps arrivals to the microsecond, so an
+  accepted train whose spread is under 100 microseconds is *coarse*. It counts toward the figure,
+  but its estimate can be far off. Pairs of 1,500-byte probes read 6 Gbit/s on a 5 Gbit/s link, and
+  12 Gbit/s on any from 10 up. A reply's `coarse` says how many such trains are in its figure.
 
-**If the reply's `coarse` isn't 0, send longer trains,** with more probes or larger ones, so that
-each takes 100 microseconds or more. At 10 Gbit/s that's 85 probes of 1,500 bytes. `coarse` is back
-at 0 once `--window` such trains in a row have been accepted, or after a restart. A site's is also
-back at 0 once its coarse trains have aged out. Once the gaps are under half a microsecond, longer
-trains are rejected as outliers, so only larger probes help.
+## What to do, and what to watch for
 
-A long, fast train can overflow the socket's buffer, and then counts as `lost`. The responder asks
-for 1 MiB on any port, which Linux only grants up to `net.core.rmem_max`.
+- **Put the responder behind a firewall** that admits only your senders and clients. Anyone who can
+  reach the port can list the sites' addresses and ask about any site. They can also send trains
+  from a forged address and so move its figure, or get good trains lost or crowded out by a flood.
+- **Send the largest probes that the path carries whole,** and have sites that share a link send at
+  different times.
+- **Ask about a site before you trust its line in a list.** A list shows no rejections. So a site
+  whose new trains all fail keeps its figure there until its recent ones age out, which takes up to
+  `--site-age`. Only a site query shows that site's rejections.
+- **If `coarse` isn't 0, send longer trains,** with more probes or larger ones, so that each takes
+  100 microseconds or more. At 10 Gbit/s that's 85 probes of 1,500 bytes. `coarse` is back at 0 once
+  `--window` such trains in a row have been accepted, or after a restart. A site's is also back at 0
+  once its coarse trains have aged out. Once the gaps are under half a microsecond, longer trains
+  are rejected as outliers, so only larger probes help.
+- **If `late` grows, give each train a new id,** such as a random one. A sender that's run twice
+  from the same port with the same ids has its second run ignored, so the figure is still the first
+  run's. If the ids are already new, the path is copying probes, or they're coming after their train
+  was given up. When `lost` grows too, raise `--train-timeout`.
+- **If long, fast trains are `lost`, check `net.core.rmem_max`.** They can overflow the socket's
+  buffer. The responder asks for 1 MiB on any port, which Linux only grants up to that setting.
+- **If the log shows that real sites are left out, raise `--max-sites`.** A site keeps its place for
+  as long as it has a recent train, whoever it is. So strangers can hold all the free places, with
+  one accepted train for each address every `--site-age`.
 
 ## Protocol
 
-A **probe** gets no reply. Its numbers are big-endian, and its size is that of the whole UDP payload.
+### Probes and trains
+
+A probe gets no reply. Its numbers are big-endian, and its size is that of the whole UDP payload.
 
 | Bytes | Field |
 |-|-|
@@ -108,7 +153,27 @@ A **probe** gets no reply. Its numbers are big-endian, and its size is that of t
 | 14 to 15 | How many probes the train has, from 2 to 1,024 |
 | 16 on | Any padding |
 
-A **site query** is `SITE`, a space and an IP address in any standard spelling. Without the address,
+A train is judged as soon as it has as many probes as its first one promised, or when its time is
+up. It's accepted unless one of these reasons applies, and is counted under the first that does. A
+train that's crowded out isn't looked at further.
+
+| Rejected as | Because |
+|-|-|
+| `mismatched` | Its probes differ in size, or in the count that they give |
+| `duplicated` | A sequence number came twice |
+| `lost` | A probe hadn't come by the timeout |
+| `reordered` | They all came, in another order |
+| `untimed` | The clock went backward during it, or didn't move at all |
+| `outlier_gap` | A gap is beyond the multiple of its median gap |
+| `crowded_out` | It was the oldest of 4,096 open trains when another began |
+
+From when it's judged, whether accepted or rejected, a train is remembered for a minute or for
+`--train-timeout`, whichever is longer. Only the latest 65,536 judged trains are remembered. Once a
+train is forgotten, a probe with its id begins a new one.
+
+### Asking about one site
+
+A *site query* is `SITE`, a space and an IP address in any standard spelling. Without the address,
 it means the asker's own. It's padded with spaces or zero bytes to at least 512 bytes, so that a
 forged one can't draw a reply larger than itself. Any other datagram that begins with `SITE` is
 ignored. The reply is one line of JSON, for that site alone:
@@ -124,10 +189,7 @@ ignored. The reply is one line of JSON, for that site alone:
 | `open` | Its trains that are still arriving, even if the site isn't kept |
 | `late` | Its probes since it was last added that were ignored, because their train had already been judged. It's 0 if the site isn't kept |
 
-**If `late` grows, give each train a new id,** such as a random one. A sender that's run twice from
-the same port with the same ids has its second run ignored, so the figure is still the first run's.
-If the ids are already new, the path is copying probes, or they're coming after their train was
-given up. When `lost` grows too, raise `--train-timeout`.
+### Which trains and sites are kept
 
 A train is *recent* while it's among its site's latest `--window` accepted trains, and less than
 `--site-age` has passed since it was accepted. So a site's figure can change, or go back to null,
@@ -142,7 +204,9 @@ accepted train is oldest.
 - A forgotten site loses its estimates and counts, so it has a null figure and 0 for all but `open`.
   Its open trains carry on, and its judged trains are still remembered.
 
-A **list query** is `LIST`, padded as a site query is. A space and an address may follow `LIST`,
+### Listing the sites
+
+A *list query* is `LIST`, padded as a site query is. A space and an address may follow `LIST`,
 spelled as in a site query. The list then begins at that address, whether or not it's kept. Any
 other datagram that begins with `LIST` is ignored. The reply is one line of JSON:
 
@@ -155,12 +219,15 @@ other datagram that begins with `LIST` is ignored. The reply is one line of JSON
 | `next` | The first site that didn't fit. It's there only if the list was cut short |
 
 A reply is never larger than its query, so it has only as many sites as fit: about 8 in 512 bytes,
-and at least 4. **If it has `next`, send `LIST` with that address for more.** More padding gets more
+and at least 4. If it has `next`, send `LIST` with that address for more. More padding gets more
 sites at once, though a datagram that's too large for the path is fragmented, and easier to lose.
 Each reply is of its own moment, so a site that's added or forgotten between two may be missed.
 
-A **query about all senders** is `QUERY`, padded with anything to at least 512 bytes. Its figure
-mixes every site's trains and doesn't age, so it describes a path only if just one site sends:
+### Asking about all senders
+
+This query is `QUERY`, padded with anything to at least 512 bytes. Its counts are since the start.
+Its figure mixes every site's trains and doesn't age, so it describes a path only if just one site
+sends:
 
     {"capacity_bps":966744,"accepted":10,"coarse":0,"min_trains":5,"open":0,"rejected":{"mismatched":0,"duplicated":0,"lost":0,"reordered":0,"untimed":0,"outlier_gap":0,"crowded_out":0},"ignored_datagrams":0}
 
@@ -169,27 +236,13 @@ counts the coarse trains among the latest `--window` accepted ones, even while t
 `open` counts the trains that are still arriving. `ignored_datagrams` counts those that were neither
 a probe nor a query, and probes of a train that had already been judged.
 
-From when it's judged, whether accepted or rejected, a train is remembered for a minute or for
-`--train-timeout`, whichever is longer. Only the latest 65,536 judged trains are remembered. Once a
-train is forgotten, a probe with its id begins a new one.
-
-| Rejected as | Because |
-|-|-|
-| `mismatched` | Its probes differ in size, or in the count that they give |
-| `duplicated` | A sequence number came twice |
-| `lost` | A probe hadn't come by the timeout |
-| `reordered` | They all came, in another order |
-| `untimed` | The clock went backward during it, or didn't move at all |
-| `outlier_gap` | A gap is beyond the multiple of its median gap |
-| `crowded_out` | It was the oldest of 4,096 open trains when another began |
-
 ## What's proved, and what's tested
 
 The proofs are about what the responder does with a datagram once it has read it. So below, a probe
 has "come" when it's been read, and timeouts and ages run on that time. Gaps and spreads use the
 kernel's timestamps.
 
-Proved, for every input:
+These are proved, for every input:
 - **Starting.** The responder doesn't begin to serve until it has asked for a 1 MiB buffer, whatever
   the port, and has waited half a second since it asked for timestamps.
 - **Reading.** A datagram is taken for a probe or a query exactly when it's laid out as above,
@@ -232,29 +285,47 @@ Proved, for every input:
 - **Sending.** Nothing is sent but replies. Each goes to a query's sender, from the address that the
   query was sent to.
 
-Checked on every reply: that it's no larger than its query. A larger one wouldn't be sent.
+Every reply is checked, as it's made, to be no larger than its query. A larger one wouldn't be sent.
 
-Only tested:
-- That each query gets a reply at all, that it gets just one, and that it isn't another query's.
-- That each datagram is read whole, and that each probe is used just once and in the order that it
-  was read.
-- That queries racing with probes see a state that some order of them explains.
-- That a judged train isn't forgotten early, unless 65,536 more are judged. So it's only tested that
-  a late probe doesn't count as a second train.
-- That 4,096 trains can be open, and that unreadable datagrams count in `ignored_datagrams`.
-- That a loss is logged on time even if nothing else arrives, and that the timestamps are the
-  kernel's.
-- That what came during the wait at the start is dropped, and that the wait is long enough.
-- That the longest possible replies fit their queries, and that a list has as many sites as fit.
-- The replies' JSON, and how addresses are read and written, in `next` too.
-- Reading the options and their defaults, the log, and shutting down.
+These are only tested:
+- Each query gets a reply, it gets just one, and that one isn't another query's.
+- Each datagram is read whole, and each probe is used just once, in the order that it was read.
+- Queries that race with probes see a state that some order of them explains.
+- A judged train isn't forgotten early, unless 65,536 more are judged. So it's only tested that a
+  late probe doesn't count as a second train.
+- As many as 4,096 trains can be open, and unreadable datagrams count in `ignored_datagrams`.
+- A loss is logged on time even if nothing else arrives, and the timestamps are the kernel's.
+- What came during the wait at the start is dropped, and the wait is long enough.
+- The longest possible replies fit their queries, and a list has as many sites as fit.
+- The replies' JSON is as shown, and addresses are read and written as described, in `next` too.
+- The options and their defaults, the log and shutting down work as described.
 
 The tests run on a simulated network and on loopback, and never across a real bottleneck.
 
 ## The code
 
-In src/, `responder` reads the socket and `wire` parses what comes. `estimator` is the task that
-owns the state: `grouping` holds its open trains, `train` judges each one, and `results` keeps the
-counts and the figure for all senders. `sites` keeps each site's own. Both take their figures from a
-`window`, with `median`. `addresses` keeps the sites in order for a list. test/run.stet tries the
-built program. slow/starts.stet starts it while trains arrive, and is run by hand.
+A datagram passes through the modules in src/ in about this order.
+
+| Module | Its job |
+|-|-|
+| `main` | Reads the options, starts the two tasks, and stops them at a signal |
+| `startup` | Opens the socket, sets its options, and waits for timestamps to start |
+| `responder` | The task that reads the socket and answers queries |
+| `wire` | Parses datagrams, and writes replies |
+| `estimator` | The task that owns all the state, and writes the log |
+| `grouping` | Holds the open trains, and remembers the judged ones |
+| `train` | Judges one train |
+| `results` | Keeps the counts and the figure for all senders |
+| `sites` | Decides which sites are kept, and which of their trains are recent |
+| `site_table` | Holds the kept sites, and their three indexes |
+| `site` | Holds one site's counts and recent trains |
+| `site_list` | Makes a list of the sites, and cuts it short |
+| `addresses` | Defines a site's address, and keeps a set of them in order |
+| `window`, `median` | Hold the trains that a figure is taken from, and find their median |
+
+A module's tests are beside it, in a .tests file of the same name. *Scenes* run the whole responder
+on a simulated network. Those of starting and stopping are in src/main.tests, and the rest are in
+src/scenes/, by subject. test/run.stet tries the built program. slow/starts.stet starts it while
+trains arrive, and is run by hand.
+
+To check a change, run `stet prove --thorough`, and then `stet test --thorough --scripts`.
