@@ -138,7 +138,7 @@ test "no train is counted again within its timeout, whatever the timeout" (timeo
   }
 }
 
-// A slow version of the rules in NOTES.md.
+// A slow version of the rules in README.md.
 data ModelTrain { key: TrainKey, began: MonotonicTime, arrivals: List<Arrival> }
 
 data Model {

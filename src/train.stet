@@ -31,6 +31,7 @@ pub data Measurement { estimate: BitsPerSecond, spread_ns: Int }
 // The claims on `coarse` spell this number out, so that a slip here fails their proofs.
 const min_fine_spread_ns = 100_000
 
+// A coarse train isn't rejected, since on a fast link only the delayed trains would be left.
 pub fn Measurement.is_coarse(self) -> Bool { @spread_ns < min_fine_spread_ns }
 
 pub type Verdict = accepted(Measurement) | rejected(Reason)
